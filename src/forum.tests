@@ -1,0 +1,25 @@
+// Helpers for the scenes, which run the real server on a simulated network, disk and clock.
+import server/scenarios { Reply, TestClient, anonymous, as_user }
+import ./main
+
+pub fn with_server(scene: fn()) {
+  scenarios.run(main.main, settings: ["ADMIN_NAME=boss", "ADMIN_PASSWORD=boss password"], scene)
+}
+
+pub fn sign_up(name: Str) -> TestClient { enter("/join", name) }
+pub fn log_in(name: Str) -> TestClient { enter("/login", name) }
+pub fn admin() -> TestClient { log_in("boss") }
+
+fn enter(path: Str, name: Str) -> TestClient {
+  as_user(name).with_login(anonymous().post(path, "name={name}&password={name}+password", :form))
+}
+
+pub fn list_species(
+  client: TestClient,
+  name: Str,
+  from: Str = "04-01",
+  to: Str = "07-31",
+) -> Reply {
+  body = "\{\"seasons\":[\{\"from\":\"{from}\",\"to\":\"{to}\"}]}"
+  client.put("/sensitive-species/{name.percent_encode()}", body)
+}

@@ -1,0 +1,22 @@
+import server/scenarios { anonymous }
+import ./forum { admin, list_species, sign_up, with_server }
+
+with scenarios
+
+test "a moderator lists a species, and a member can't" {
+  with_server(() => {
+    listed = list_species(admin(), "Hen Harrier")
+    expect listed.body == `{"species":"Hen Harrier","seasons":[{"from":"04-01","to":"07-31"}]}`
+    expect list_species(sign_up("ann"), "Osprey").status() == 403
+    expect list_species(anonymous(), "Osprey").status() == 401
+  })
+}
+
+test "a listing needs a name and a real season" {
+  with_server(() => {
+    boss = admin()
+    expect list_species(boss, "Osprey", to: "06-31").status() == 400
+    expect boss.put("/sensitive-species/Osprey", `{"seasons":[]}`).status() == 400
+    expect list_species(boss, "--").status() == 404
+  })
+}
