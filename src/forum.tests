@@ -10,6 +10,12 @@ pub fn sign_up(name: Str) -> TestClient { enter("/join", name) }
 pub fn log_in(name: Str) -> TestClient { enter("/login", name) }
 pub fn admin() -> TestClient { log_in("boss") }
 
+pub fn moderator(name: Str = "mo") -> TestClient {
+  member = sign_up(name)
+  expect admin().put("/moderators/{name}", "").status() == 204
+  member
+}
+
 fn enter(path: Str, name: Str) -> TestClient {
   as_user(name).with_login(anonymous().post(path, "name={name}&password={name}+password", :form))
 }

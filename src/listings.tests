@@ -20,3 +20,18 @@ test "a listing needs a name and a real season" {
     expect list_species(boss, "--").status() == 404
   })
 }
+
+test "another spelling replaces or removes the same listing" {
+  with_server(() => {
+    (boss, ann) = (admin(), sign_up("ann"))
+    _ = list_species(boss, "Hen Harrier")
+    _ = list_species(boss, "hen-harrier", from: "03-01")
+    expect ann.get("/sensitive-species").int_at("listings.size") == 1
+    expect ann.get("/sensitive-species").text_at("listings.0.seasons.0.from") == "03-01"
+
+    expect ann.delete("/sensitive-species/HenHarrier").status() == 403
+    expect boss.delete("/sensitive-species/HenHarrier").status() == 204
+    expect boss.delete("/sensitive-species/HenHarrier").status() == 404
+    expect ann.get("/sensitive-species").int_at("listings.size") == 0
+  })
+}

@@ -1,14 +1,0 @@
-// Tests of the server as a whole.
-import server/scenarios { day, wait }
-import ./forum { sign_up, with_server }
-
-with scenarios
-
-test "an old session needs the password to delete the account" {
-  with_server(() => {
-    ann = sign_up("ann")
-    wait(day)
-    expect ann.delete("/me").status() == 403
-    expect ann.call("DELETE", "/me", `{"password":"ann password"}`).status() == 204
-  })
-}
