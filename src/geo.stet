@@ -1,0 +1,81 @@
+// Points on the earth, and the fixed grid of coarse squares. Angles are whole millionths of a
+// degree, so that no rounding can put a point in two squares.
+
+pub type Latitude = Int where -90_000_000 <= it <= 90_000_000
+pub type Longitude = Int where -180_000_000 <= it <= 180_000_000
+
+// Degrees as a client sends them.
+pub type DegreesNorth = F64 where -90.0 <= it <= 90.0, "must be from -90 to 90"
+pub type DegreesEast = F64 where -180.0 <= it <= 180.0, "must be from -180 to 180"
+
+fn millionths(degrees: F64) -> Int {
+  (degrees * 1_000_000.0).round().to_int() else panic("degrees are in range")
+}
+
+// 180° east is always written as 180° west.
+pub data Point { latitude: Latitude, longitude: Longitude } where longitude < 180_000_000
+
+pub fn Point.from_degrees(north: DegreesNorth, east: DegreesEast) -> Point {
+  longitude = millionths(east)
+  Point {
+    latitude: millionths(north),
+    longitude: if longitude == 180_000_000 { -longitude } else { longitude },
+  }
+}
+
+// A tenth of a degree, which is 11 km from south to north. Never change it on a server that has
+// data: someone who had seen a nest on two grids could take their overlap.
+const square_side = 100_000
+
+pub type Row = Int where -900 <= it < 900
+pub type Column = Int where -1800 <= it < 1800
+
+pub data Square { row: Row, column: Column }
+
+pub fn Square.south(self) -> Latitude { @row * square_side }
+pub fn Square.north(self) -> Latitude { (@row + 1) * square_side }
+pub fn Square.west(self) -> Longitude { @column * square_side }
+pub fn Square.east(self) -> Longitude { (@column + 1) * square_side }
+
+// A square has its south and west edges, and those of the top row have the pole too.
+pub spec fn is_inside(point: Point, square: Square) -> Bool {
+  square.west() <= point.longitude < square.east()
+    and square.south() <= point.latitude
+    and (point.latitude < square.north() or square.north() == 90_000_000)
+}
+
+pub fn Point.square(self) -> Square {
+  claim every square: Square { is_inside(self, square) == (square == result) }
+
+  row = if @latitude == 90_000_000 { 899 } else { @latitude.floor_div(square_side) }
+  Square { row, column: @longitude.floor_div(square_side) }
+}
+
+pub proof fn squares_are_coarse(square: Square) {
+  claim square.north() - square.south() == 100_000 and square.east() - square.west() == 100_000
+}
+
+// Whether two squares are the same or share an edge or a corner, even across the date line.
+pub spec fn touch(a: Square, b: Square) -> Bool {
+  -1 <= a.row - b.row <= 1
+    and (-1 <= a.column - b.column <= 1 or (a.column - b.column).abs() == 3599)
+}
+
+pub fn Square.touching(self) -> List<Square> {
+  claim every other: Square { result.has(other) == touch(self, other) }
+
+  to_west = if @column == -1800 { 1799 } else { @column - 1 }
+  to_east = if @column == 1799 { -1800 } else { @column + 1 }
+  var squares = List<Square>()
+  for row in max(@row - 1, -900)..min(@row + 2, 900) {
+    invariant every other: Square {
+      squares.has(other) == (touch(self, other) and other.row < row)
+    }
+
+    squares.push(Square { row, column: to_west })
+    squares.push(Square { row, column: @column })
+    squares.push(Square { row, column: to_east })
+  }
+
+  squares
+}
