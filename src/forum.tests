@@ -29,3 +29,26 @@ pub fn list_species(
   body = "\{\"seasons\":[\{\"from\":\"{from}\",\"to\":\"{to}\"}]}"
   client.put("/sensitive-species/{name.percent_encode()}", body)
 }
+
+pub const nest = "54.123456,-2.567891"
+pub const in_season = "2026-05-10T08:30:00Z"
+
+// `place` is a latitude and a longitude, with a comma between them.
+pub fn try_post(
+  client: TestClient,
+  species: Str,
+  place: Str = nest,
+  seen_at: Str = in_season,
+  file: Str = "a photo",
+) -> Reply {
+  (latitude, longitude) = place.cut(',')
+  at = "latitude={latitude}&longitude={longitude else ""}"
+  client.post("/uploads?species={species.percent_encode()}&seen_at={seen_at}&{at}", file, :text)
+}
+
+// Makes an upload, and returns its id.
+pub fn post(client: TestClient, species: Str, place: Str = nest, seen_at: Str = in_season) -> Text {
+  reply = try_post(client, species, place, seen_at)
+  expect reply.status() == 201
+  reply.text_at("id")
+}

@@ -79,3 +79,6 @@ pub fn Square.touching(self) -> List<Square> {
 
   squares
 }
+
+// Where an upload was made, as far as some viewer may know.
+pub type Location = exact(Point) | square(Square)

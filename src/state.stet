@@ -1,26 +1,55 @@
 // The stored data, and the rules that every change to it has to follow.
 import server/saved_state { Tx }
 import server/store
+import ./access { Upload }
 import ./species { Listing }
 
 // A role includes those below it, and a plain member's is 0.
 pub const moderator_role = 1
 pub const admin_role = 2
 
-pub type State { pub listings: store.Table<species.Key, Listing> = store.Table() }
+pub data UploadIndexes { uploader: store.Index<Text> }
+
+pub UploadIndexes is store.Indexes<Text, Upload> {
+  fn add_keys(edit self, _id: Text, upload: Upload) { @uploader.add(upload.uploader) }
+}
+
+pub type State {
+  pub listings: store.Table<species.Key, Listing> = store.Table(),
+  pub uploads: store.Table<Text, Upload, store.InMemory, UploadIndexes> = store.Table(),
+}
+
 pub State is store.Tables
 
 pub const database = saved_state.Database<State>.new()
 
+// Deletes a removed member's uploads. The library calls it as that member.
+pub fn State.remove_member(edit self, edit tx: Tx, _member_id: Str) {
+  State { listings: _, uploads: _ } = self  // A new table won't compile until it's listed here.
+  for id in @uploads.all_with_key(it => it.uploader, tx.user_id).keys() { @uploads.remove(id) }
+}
+
 pub State is saved_state.Stored {
   keeps_members = true
+  keeps_files = true
 
   fn rules(before: State, after: State, edit tx: Tx) {
     // A new table won't compile until it's listed here.
-    State { listings } = after
+    State { listings, uploads } = after
     by_moderator = tx.role >= moderator_role
 
     listings_are_fixed = listings.all_changes(before.listings, (_, _, _) => false)
     tx.guard_rule("only a moderator changes the listings", by_moderator or listings_are_fixed)
+
+    only_own = uploads.all_old_rows(before.uploads, upload => upload.uploader == tx.user_id)
+    tx.guard_rule("only its uploader or a moderator changes an upload", by_moderator or only_own)
+
+    true_to_origin = uploads.all_changes(before.uploads, (_, was, now) => match (was, now) {
+      (none, some(new)) => new.uploader == tx.user_id
+      (some(earlier), some(later)) => later.is_same_sighting(earlier)
+      (_, none) => true
+    })
+
+    tx.guard_rule("an upload keeps its true uploader, time, point and file", true_to_origin)
   }
 }

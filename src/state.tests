@@ -1,15 +1,32 @@
 // These tests break each rule in `State.rules` on purpose. The routes never do, so nothing else
 // would notice if a rule were weakened or removed.
+import server/attachments
+import ./access { Attachment }
+import ./geo { Point }
 import ./species { DayOfYear, Season }
 
-// Returns the name of the rule that this edit breaks, if any. "mo" is a moderator.
+// Returns the name of the rule that this edit breaks, if any. "mo" is a moderator, and Ann has one
+// upload, "a".
 fn broken_rule(user_id: Str, make_edit: fn(edit State)) -> Text? {
-  before = State {}
+  var before = State {}
+  put_upload(edit before, "a", "ann")
   role = if user_id == "mo" { moderator_role } else { 0 }
   var after = copy before, tx = saved_state.fake_tx(user_id, Moment.epoch(), role)
   make_edit(edit after)
   saved_state.run_rules(before, after, edit tx)
   tx.broken_rule.map(broken => "{broken.text()}")
+}
+
+fn put_upload(
+  edit state: State,
+  id: Str,
+  uploader: Str,
+  latitude: geo.Latitude = 0,
+  file: Str = "x",
+) {
+  attachment = Attachment { file: attachments.fake_file(file), media_type: "image/png" }
+  point = Point { latitude, longitude: 0 }
+  state.uploads.put(id, Upload(uploader, "Robin", Moment.epoch(), point, attachment))
 }
 
 fn list_osprey(edit state: State) {
@@ -20,4 +37,19 @@ fn list_osprey(edit state: State) {
 test "only a moderator changes the listings" {
   expect broken_rule("mo", list_osprey) is none
   expect broken_rule("ann", list_osprey) == "only a moderator changes the listings"
+}
+
+test "only its uploader or a moderator changes an upload" {
+  expect broken_rule(each("ann", "mo"), state => state.uploads.remove("a")) is none
+  expect broken_rule("bo", state => state.uploads.remove("a"))
+    == "only its uploader or a moderator changes an upload"
+}
+
+test "an upload keeps its true uploader, time, point and file" {
+  rule = "an upload keeps its true uploader, time, point and file"
+  expect broken_rule("bo", state => put_upload(edit state, "b", "bo")) is none
+  expect broken_rule("bo", state => put_upload(edit state, "b", "ann")) == rule
+  expect broken_rule("mo", state => put_upload(edit state, "a", "mo")) == rule
+  expect broken_rule("ann", state => put_upload(edit state, "a", "ann", latitude: 1)) == rule
+  expect broken_rule("ann", state => put_upload(edit state, "a", "ann", file: "y")) == rule
 }

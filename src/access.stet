@@ -1,0 +1,52 @@
+// An upload, and who may see and change it. Its point and its file are private to this module, so
+// no route can get at either without asking here.
+import server/attachments
+import server/http
+import server/store
+import ./geo { Location, Point, Square }
+import ./species
+import ./state { moderator_role }
+
+pub check Viewer { id: Text, is_moderator: Bool }
+
+pub fn viewer_for(caller: http.SignedIn<Text>) -> Viewer {
+  claim result.id == caller.id and result.is_moderator == (caller.role >= moderator_role)
+
+  Viewer { id: caller.id, is_moderator: caller.role >= moderator_role }
+}
+
+pub data Attachment { file: attachments.File, media_type: Text }
+
+pub type Upload {
+  pub readonly uploader: Text,
+  pub species: species.Name,
+  pub readonly seen_at: Moment,
+  point: Point,
+  attachment: Attachment,
+}
+
+pub Upload is store.Row
+
+pub fn Upload.new(
+  uploader: Str,
+  name: species.Name,
+  seen_at: Moment,
+  point: Point,
+  attachment: Attachment,
+) -> Upload {
+  Upload { uploader, species: name, seen_at, point, attachment }
+}
+
+// Any member may know this.
+pub fn Upload.square(self) -> Square { @point.square() }
+
+fn Viewer.is_trusted_with(self, upload: Upload) -> Bool { @is_moderator or @id == upload.uploader }
+
+pub fn Viewer.location_of(self, upload: Upload) -> Location {
+  if @is_trusted_with(upload) { :exact(upload.point) } else { :square(upload.square()) }
+}
+
+// Whether the two differ only in what may be corrected after an upload is made.
+pub fn Upload.is_same_sighting(self, other: Upload) -> Bool {
+  self == Upload { ..other, species: @species }
+}

@@ -1,0 +1,62 @@
+// The routes for making an upload and looking at one.
+import error
+import server/attachments
+import server/http { Request, SignedIn }
+import server/rules
+import server/verbs { Verbs }
+import ./access { Attachment, Upload }
+import ./geo { DegreesEast, DegreesNorth, Point }
+import ./species
+import ./state { database }
+import ./views { UploadView }
+
+const max_file_bytes = 100_000_000
+const earliest_sighting = Moment.from_seconds(-5_364_662_400)  // the start of 1800
+
+pub fn add_routes(edit router: http.Router<Text>) {
+  router.with(http.Options { max_body: max_file_bytes, stream_body: true }, group => {
+    group.write_stream("POST /uploads", create)
+  })
+
+  router.read("GET /uploads/:id", show)
+}
+
+data Sighting is http.Query {
+  species: species.Name,
+  seen_at: Moment,
+  latitude: DegreesNorth,
+  longitude: DegreesEast,
+}
+
+// The body is the file.
+fn create(caller: SignedIn<Text>, edit out: http.Stream, request: Request, new: Sighting) {
+  // A day's grace allows for a camera that's set to the wrong time zone.
+  is_possible = earliest_sighting <= new.seen_at <= Clock.now() + 24h
+  error.check(is_possible, "seen_at can't be in the future, or before 1800")
+  media_type: Text = request.header("content-type") else "application/octet-stream"
+  error.check(media_type.size <= 255, "the content type is too long")
+  point = Point.from_degrees(new.latitude, new.longitude)
+
+  attachments.receive(
+    request,
+    rules.caller(caller),
+    database.upload_folder(),
+    max_file_bytes,
+    edit out,
+    database,
+    (_, tx) => tx.user_id,
+    (state, tx, file) => {
+      error.check(file.blob.size > 0, "send the file as the request's body")
+      id = tx.new_id()
+      upload = Upload(tx.user_id, new.species, new.seen_at, point, Attachment { file, media_type })
+      state.uploads.insert(id, upload)
+      http.json_of(201, views.view_of(access.viewer_for(caller), id, upload))
+    },
+  )
+}
+
+fn show(caller: SignedIn<Text>, request: Request, id: Str) -> UploadView {
+  database.read(request, state => {
+    views.view_of(access.viewer_for(caller), id, error.found(state.uploads.get(id)))
+  })
+}

@@ -1,0 +1,39 @@
+import server/scenarios { anonymous, kill, start }
+import ./forum { moderator, post, sign_up, try_post, with_server }
+
+with scenarios
+
+test "an upload keeps what was stated, through a crash" {
+  with_server(() => {
+    ann = sign_up("ann")
+    id = post(ann, "Hen Harrier", "54.1234567,-2.567891", "2026-05-10T08:30:00%2B01:00")
+    kill()
+    start([])
+
+    shown = ann.get("/uploads/{id}")
+    expect shown.text_at("species") == "Hen Harrier"
+    expect shown.text_at("seen_at") == "2026-05-10T07:30:00.000Z"
+    exact = `{"precision":"exact","latitude":54.123457,"longitude":-2.567891}`
+    expect shown.json_at("location") == exact
+    expect moderator().get("/uploads/{id}").json_at("location") == exact
+    expect anonymous().get("/uploads/{id}").status() == 401
+    expect ann.get("/uploads/nothing").status() == 404
+  })
+}
+
+test "an impossible sighting is refused" {
+  with_server(() => {
+    ann = sign_up("ann")
+    for place in ["90.1,0", "0,-180.1", "NaN,0", "0,inf", "1e400,0", "north,0", ",0"] {
+      expect try_post(ann, "Robin", place).status() == 400
+    }
+
+    for time in ["2027-03-03T00:00:00Z", "1799-12-31T23:59:59Z", "2026-05-10T08:30:00", ""] {
+      expect try_post(ann, "Robin", seen_at: time).status() == 400
+    }
+
+    expect try_post(ann, " ").status() == 400
+    expect try_post(ann, "Robin", file: "").status() == 400
+    expect try_post(anonymous(), "Robin").status() == 401
+  })
+}

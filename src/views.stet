@@ -1,0 +1,45 @@
+// An upload as it's sent to a client.
+import json { Json }
+import ./access { Upload, Viewer }
+import ./geo { Location }
+
+type Degrees = Decimal(6)
+
+data PointView { latitude: Degrees, longitude: Degrees }
+data SquareView { south: Degrees, west: Degrees, north: Degrees, east: Degrees }
+
+type LocationView = exact(PointView) | square(SquareView)
+LocationView is Json { tag = :member("precision") }
+
+pub data UploadView is Json {
+  id: Text,
+  uploader: Text,
+  species: Text,
+  seen_at: Moment,
+  location: LocationView,
+}
+
+pub fn view_of(viewer: Viewer, id: Str, upload: Upload) -> UploadView {
+  UploadView {
+    id,
+    uploader: upload.uploader,
+    species: upload.species,
+    seen_at: upload.seen_at,
+    location: location_view(viewer.location_of(upload)),
+  }
+}
+
+fn location_view(location: Location) -> LocationView {
+  match location {
+    :exact(point) => :exact(PointView {
+      latitude: Degrees.units(point.latitude),
+      longitude: Degrees.units(point.longitude),
+    })
+    :square(square) => :square(SquareView {
+      south: Degrees.units(square.south()),
+      west: Degrees.units(square.west()),
+      north: Degrees.units(square.north()),
+      east: Degrees.units(square.east()),
+    })
+  }
+}
