@@ -4,6 +4,8 @@ import server/attachments
 import server/http
 import server/store
 import ./geo { Location, Point, Square }
+import ./hours { SeenAt }
+import ./outings { Cell }
 import ./species
 import ./state { moderator_role }
 
@@ -20,7 +22,7 @@ pub data Attachment { file: attachments.File, media_type: Text }
 pub type Upload {
   pub readonly uploader: Text,
   pub species: species.Name,
-  pub readonly seen_at: Moment,
+  pub readonly seen_at: SeenAt,
   point: Point,
   attachment: Attachment,
 }
@@ -30,7 +32,7 @@ pub Upload is store.Row
 pub fn Upload.new(
   uploader: Str,
   name: species.Name,
-  seen_at: Moment,
+  seen_at: SeenAt,
   point: Point,
   attachment: Attachment,
 ) -> Upload {
@@ -38,12 +40,14 @@ pub fn Upload.new(
 }
 
 // Any member may know this.
-pub fn Upload.square(self) -> Square { @point.square() }
+pub fn Upload.cell(self) -> Cell {
+  Cell { square: @point.square(), hour: hours.hour_of(@seen_at) }
+}
 
 fn Viewer.is_trusted_with(self, upload: Upload) -> Bool { @is_moderator or @id == upload.uploader }
 
 pub fn Viewer.location_of(self, upload: Upload) -> Location {
-  if @is_trusted_with(upload) { :exact(upload.point) } else { :square(upload.square()) }
+  if @is_trusted_with(upload) { :exact(upload.point) } else { :square(upload.point.square()) }
 }
 
 // Whether the two differ only in what may be corrected after an upload is made.

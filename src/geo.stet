@@ -31,6 +31,7 @@ pub type Row = Int where -900 <= it < 900
 pub type Column = Int where -1800 <= it < 1800
 
 pub data Square { row: Row, column: Column }
+pub Square is Ordered
 
 pub fn Square.south(self) -> Latitude { @row * square_side }
 pub fn Square.north(self) -> Latitude { (@row + 1) * square_side }

@@ -2,6 +2,7 @@
 import server/saved_state { Tx }
 import server/store
 import ./access { Upload }
+import ./outings { Outings }
 import ./species { Listing }
 
 // A role includes those below it, and a plain member's is 0.
@@ -17,6 +18,7 @@ pub UploadIndexes is store.Indexes<Text, Upload> {
 pub type State {
   pub listings: store.Table<species.Key, Listing> = store.Table(),
   pub uploads: store.Table<Text, Upload, store.InMemory, UploadIndexes> = store.Table(),
+  pub outings: Outings = Outings(),
 }
 
 pub State is store.Tables
@@ -25,7 +27,8 @@ pub const database = saved_state.Database<State>.new()
 
 // Deletes a removed member's uploads. The library calls it as that member.
 pub fn State.remove_member(edit self, edit tx: Tx, _member_id: Str) {
-  State { listings: _, uploads: _ } = self  // A new table won't compile until it's listed here.
+  // A new table won't compile until it's listed here. Outings name nobody, and have to stay.
+  State { listings: _, uploads: _, outings: _ } = self
   for id in @uploads.all_with_key(it => it.uploader, tx.user_id).keys() { @uploads.remove(id) }
 }
 
@@ -35,7 +38,7 @@ pub State is saved_state.Stored {
 
   fn rules(before: State, after: State, edit tx: Tx) {
     // A new table won't compile until it's listed here.
-    State { listings, uploads } = after
+    State { listings, uploads, outings: _ } = after
     by_moderator = tx.role >= moderator_role
 
     listings_are_fixed = listings.all_changes(before.listings, (_, _, _) => false)

@@ -6,12 +6,12 @@ import server/rules
 import server/verbs { Verbs }
 import ./access { Attachment, Upload }
 import ./geo { DegreesEast, DegreesNorth, Point }
+import ./hours { SeenAt }
 import ./species
 import ./state { database }
 import ./views { UploadView }
 
 const max_file_bytes = 100_000_000
-const earliest_sighting = Moment.from_seconds(-5_364_662_400)  // the start of 1800
 
 pub fn add_routes(edit router: http.Router<Text>) {
   router.with(http.Options { max_body: max_file_bytes, stream_body: true }, group => {
@@ -23,7 +23,7 @@ pub fn add_routes(edit router: http.Router<Text>) {
 
 data Sighting is http.Query {
   species: species.Name,
-  seen_at: Moment,
+  seen_at: SeenAt,
   latitude: DegreesNorth,
   longitude: DegreesEast,
 }
@@ -31,8 +31,7 @@ data Sighting is http.Query {
 // The body is the file.
 fn create(caller: SignedIn<Text>, edit out: http.Stream, request: Request, new: Sighting) {
   // A day's grace allows for a camera that's set to the wrong time zone.
-  is_possible = earliest_sighting <= new.seen_at <= Clock.now() + 24h
-  error.check(is_possible, "seen_at can't be in the future, or before 1800")
+  error.check(new.seen_at <= Clock.now() + 24h, "seen_at can't be in the future")
   media_type: Text = request.header("content-type") else "application/octet-stream"
   error.check(media_type.size <= 255, "the content type is too long")
   point = Point.from_degrees(new.latitude, new.longitude)
@@ -50,6 +49,7 @@ fn create(caller: SignedIn<Text>, edit out: http.Stream, request: Request, new: 
       id = tx.new_id()
       upload = Upload(tx.user_id, new.species, new.seen_at, point, Attachment { file, media_type })
       state.uploads.insert(id, upload)
+      state.outings.link(upload.cell())
       http.json_of(201, views.view_of(access.viewer_for(caller), id, upload))
     },
   )

@@ -1,0 +1,113 @@
+// Links uploads into outings, whoever made them.
+//
+// This module is told only an upload's cell, which is its square and its hour. Any member may know
+// those, so whatever someone learns by making uploads and watching them get linked is nothing new.
+import server/store
+import ./geo { Square }
+import ./hours { Hour }
+
+pub data Cell { square: Square, hour: Hour }
+pub Cell is Ordered
+
+pub spec fn are_close(a: Cell, b: Cell) -> Bool {
+  geo.touch(a.square, b.square) and -2 <= a.hour - b.hour <= 2
+}
+
+fn Cell.close_cells(self) -> List<Cell> {
+  claim every other: Cell { result.has(other) == are_close(self, other) }
+
+  squares = @square.touching()
+  hours_near = [@hour - 2, @hour - 1, @hour, @hour + 1, @hour + 2].filter_map(hour => Hour.of(hour))
+  squares.flat_map(square => hours_near.map(hour => Cell { square, hour }))
+}
+
+// An outing takes another's id when the two are joined, so ids aren't given to clients.
+pub type OutingId = distinct Int
+
+pub data CellIndexes { outing: store.Index<OutingId> }
+
+pub CellIndexes is store.Indexes<Cell, OutingId> {
+  fn add_keys(edit self, _cell: Cell, outing: OutingId) { @outing.add(outing) }
+}
+
+// An outing is a group of cells that a chain of close ones connects. A cell stays when its uploads
+// are deleted, so that deleting one can't split an outing.
+pub type Outings {
+  cells: store.Table<Cell, OutingId, store.InMemory, CellIndexes> = store.Table(),
+  started: Int = 0,
+}
+
+pub Outings is store.Tables
+
+pub fn Outings.new() -> Outings { Outings {} }
+
+pub spec fn Outings.together(self, a: Cell, b: Cell) -> Bool {
+  @cells.row(a) is not none and @cells.row(a) == @cells.row(b)
+}
+
+// Whether any two cells that are close are in the same outing.
+pub spec fn Outings.is_linked(self) -> Bool {
+  every a: Cell, b: Cell {
+    if @cells.row(a) is not none and @cells.row(b) is not none and are_close(a, b) {
+      @together(a, b)
+    }
+  }
+}
+
+pub fn Outings.outing_at(self, cell: Cell) -> OutingId {
+  @cells.get(cell) else panic("every upload's cell is in an outing")
+}
+
+// Adds a cell, and joins all the outings that are close to it into one.
+pub fn Outings.link(edit self, cell: Cell) {
+  claim @cells.row(cell) is not none
+  claim if (old self).is_linked() { @is_linked() }
+
+  // No outing is split.
+  claim every a: Cell, b: Cell {
+    if (old self).together(a, b) { @together(a, b) }
+  }
+
+  if @cells.has(cell) { return }
+  close = cell.close_cells().filter_map(other => @cells.get(other))
+
+  // The largest keeps its id, so that the fewest cells have to move.
+  largest = close.max_by(outing => @cells.count_by(it => it.outing, outing))
+  joined = largest else @start_outing()
+  for done, outing in close {
+    invariant every other: Cell {
+      was = (old self).cells.row(other)
+      @cells.row(other)
+        == if was is some(id) and close[..done].has(id) { some(joined) } else { was }
+    }
+
+    if outing != joined { @move_cells(outing, joined) }
+  }
+
+  @cells.insert(cell, joined)
+  prove every other: Cell {
+    if are_close(cell, other) and (old self).cells.row(other) is some(id) { close.has(id) }
+  }
+}
+
+fn Outings.start_outing(edit self) -> OutingId {
+  @started += 1
+  OutingId(@started)
+}
+
+fn Outings.move_cells(edit self, from: OutingId, to: OutingId) {
+  claim every cell: Cell {
+    @cells.row(cell)
+      == if (old self).cells.row(cell) == from { some(to) } else { (old self).cells.row(cell) }
+  }
+
+  moving = @cells.all_with_key(it => it.outing, from).keys()
+  for done, cell in moving {
+    invariant every other: Cell {
+      @cells.row(other)
+        == if moving[..done].has(other) { some(to) } else { (old self).cells.row(other) }
+    }
+
+    @cells.put(cell, to)
+  }
+}
