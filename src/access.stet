@@ -5,17 +5,9 @@ import server/http
 import server/store
 import ./geo { Location, Point, Square }
 import ./hours { SeenAt }
-import ./outings { Cell }
+import ./outings { Cell, OutingId }
 import ./species
-import ./state { moderator_role }
-
-pub check Viewer { id: Text, is_moderator: Bool }
-
-pub fn viewer_for(caller: http.SignedIn<Text>) -> Viewer {
-  claim result.id == caller.id and result.is_moderator == (caller.role >= moderator_role)
-
-  Viewer { id: caller.id, is_moderator: caller.role >= moderator_role }
-}
+import ./state { moderator_role, State }
 
 pub data Attachment { file: attachments.File, media_type: Text }
 
@@ -44,13 +36,37 @@ pub fn Upload.cell(self) -> Cell {
   Cell { square: @point.square(), hour: hours.hour_of(@seen_at) }
 }
 
-fn Viewer.is_trusted_with(self, upload: Upload) -> Bool { @is_moderator or @id == upload.uploader }
-
-pub fn Viewer.location_of(self, upload: Upload) -> Location {
-  if @is_trusted_with(upload) { :exact(upload.point) } else { :square(upload.point.square()) }
-}
-
 // Whether the two differ only in what may be corrected after an upload is made.
 pub fn Upload.is_same_sighting(self, other: Upload) -> Bool {
   self == Upload { ..other, species: @species }
+}
+
+// A member who's looking at the State. `known` saves working out an outing's protection again for
+// each of its uploads.
+pub type Viewer {
+  state: read State,
+  id: Text,
+  is_moderator: Bool,
+  known: Map<OutingId, Bool> = Map(),
+}
+
+pub fn viewer_for(state: State, caller: http.SignedIn<Text>) -> Viewer {
+  claim result.id == caller.id and result.is_moderator == (caller.role >= moderator_role)
+
+  Viewer { state, id: caller.id, is_moderator: caller.role >= moderator_role }
+}
+
+fn Viewer.is_trusted_with(self, upload: Upload) -> Bool { @is_moderator or @id == upload.uploader }
+
+pub fn Viewer.is_protected(edit self, upload: Upload) -> Bool {
+  outing = @state.outings.outing_at(upload.cell())
+  if @known.get(outing) is some(answer) { return answer }
+  answer = @state.outings.is_protected(@state.listings, outing)
+  @known[outing] = answer
+  answer
+}
+
+pub fn Viewer.location_of(edit self, upload: Upload) -> Location {
+  is_hidden = not @is_trusted_with(upload) and @is_protected(upload)
+  if is_hidden { :square(upload.point.square()) } else { :exact(upload.point) }
 }

@@ -52,3 +52,18 @@ pub fn post(client: TestClient, species: Str, place: Str = nest, seen_at: Str = 
   expect reply.status() == 201
   reply.text_at("id")
 }
+
+// Returns "exact" or "square".
+pub fn precision(client: TestClient, id: Str) -> Text {
+  client.get("/uploads/{id}").text_at("location.precision")
+}
+
+// Starts a server on which hen harriers are sensitive from April to July, and gives the scene a
+// moderator and two members.
+pub fn with_forum(scene: fn(TestClient, TestClient, TestClient)) {
+  with_server(() => {
+    mo = moderator()
+    expect list_species(mo, "Hen Harrier").status() == 200
+    scene(mo, sign_up("ann"), sign_up("bo"))
+  })
+}

@@ -1,10 +1,11 @@
-// Links uploads into outings, whoever made them.
+// Links uploads into outings, whoever made them, and says which outings are protected.
 //
 // This module is told only an upload's cell, which is its square and its hour. Any member may know
 // those, so whatever someone learns by making uploads and watching them get linked is nothing new.
 import server/store
 import ./geo { Square }
 import ./hours { Hour }
+import ./species { Listings }
 
 pub data Cell { square: Square, hour: Hour }
 pub Cell is Ordered
@@ -30,10 +31,15 @@ pub CellIndexes is store.Indexes<Cell, OutingId> {
   fn add_keys(edit self, _cell: Cell, outing: OutingId) { @outing.add(outing) }
 }
 
-// An outing is a group of cells that a chain of close ones connects. A cell stays when its uploads
-// are deleted, so that deleting one can't split an outing.
+// An outing is a group of cells that a chain of close ones connects. `reports` has each species
+// that was reported in each cell. Both stay when an upload is deleted or reidentified, so that
+// neither of those can split an outing or end its protection.
+//
+// Protection isn't stored. It's worked out from the reports and the listings when it's needed, so a
+// new listing takes effect at once, however many outings it reaches.
 pub type Outings {
   cells: store.Table<Cell, OutingId, store.InMemory, CellIndexes> = store.Table(),
+  reports: store.Table<(Cell, species.Key), ()> = store.Table(),
   started: Int = 0,
 }
 
@@ -58,8 +64,32 @@ pub fn Outings.outing_at(self, cell: Cell) -> OutingId {
   @cells.get(cell) else panic("every upload's cell is in an outing")
 }
 
+pub fn Outings.is_protected(self, listings: Listings, outing: OutingId) -> Bool {
+  @cells.all_with_key(it => it.outing, outing).keys().any(cell => {
+    @reports.all()
+      .under(cell)
+      .keys()
+      .any(((_, key)) => species.is_sensitive(listings, key, cell.hour))
+  })
+}
+
+// Records that this species was reported in this cell.
+pub fn Outings.report(edit self, cell: Cell, key: species.Key) {
+  @link(cell)
+  @reports.put((cell, key), ())
+}
+
+pub fn Outings.has_report(self, cell: Cell, key: species.Key) -> Bool {
+  @cells.has(cell) and @reports.has((cell, key))
+}
+
+pub fn Outings.has_all_of(self, before: Outings) -> Bool {
+  @cells.all_changes(before.cells, (_, _, now) => now is not none)
+    and @reports.all_changes(before.reports, (_, _, now) => now is not none)
+}
+
 // Adds a cell, and joins all the outings that are close to it into one.
-pub fn Outings.link(edit self, cell: Cell) {
+fn Outings.link(edit self, cell: Cell) {
   claim @cells.row(cell) is not none
   claim if (old self).is_linked() { @is_linked() }
 

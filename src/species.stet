@@ -2,6 +2,8 @@
 import json { Json }
 import time
 import unicode
+import server/store
+import ./hours { Hour }
 
 // A name as someone typed it.
 pub type Name = Text
@@ -43,7 +45,32 @@ pub DayOfYear is FromText {
 // It includes both days, and runs over the new year if `to` comes before `from`.
 pub data Season is Json { from: DayOfYear, to: DayOfYear }
 
+fn Season.has(self, day: DayOfYear) -> Bool {
+  if @from <= @to { @from <= day and day <= @to } else { @from <= day or day <= @to }
+}
+
 pub type Seasons = List<Season> where 1 <= it.size <= 50, "must have 1 to 50 seasons"
 
 // A moderator's word that a species is sensitive.
 pub data Listing { name: Name, seasons: Seasons }
+
+pub type Listings = store.Table<Key, Listing>
+
+type ZoneOffset = Int where -12 <= it <= 14
+
+// The date on a clock that's `offset` hours ahead of UTC.
+fn local_day(hour: Hour, offset: ZoneOffset) -> DayOfYear {
+  date = time.Date.from_day_number((hour + offset).floor_div(24))
+  DayOfYear { month: date.month, day: date.day }
+}
+
+// A season's days are local ones, and the service doesn't know the bird's time zone. So an hour is
+// in season if it is in any zone. The westmost, the eastmost and UTC have all the dates there are.
+fn Listing.covers(self, hour: Hour) -> Bool {
+  (west, utc, east) = (local_day(hour, -12), local_day(hour, 0), local_day(hour, 14))
+  @seasons.any(season => season.has(west) or season.has(utc) or season.has(east))
+}
+
+pub fn is_sensitive(listings: Listings, key: Key, hour: Hour) -> Bool {
+  listings.get(key) is some(listing) and listing.covers(hour)
+}

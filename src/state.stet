@@ -3,7 +3,7 @@ import server/saved_state { Tx }
 import server/store
 import ./access { Upload }
 import ./outings { Outings }
-import ./species { Listing }
+import ./species { Listings }
 
 // A role includes those below it, and a plain member's is 0.
 pub const moderator_role = 1
@@ -16,7 +16,7 @@ pub UploadIndexes is store.Indexes<Text, Upload> {
 }
 
 pub type State {
-  pub listings: store.Table<species.Key, Listing> = store.Table(),
+  pub listings: Listings = store.Table(),
   pub uploads: store.Table<Text, Upload, store.InMemory, UploadIndexes> = store.Table(),
   pub outings: Outings = Outings(),
 }
@@ -24,6 +24,11 @@ pub type State {
 pub State is store.Tables
 
 pub const database = saved_state.Database<State>.new()
+
+pub fn State.save_upload(edit self, id: Str, take upload: Upload) {
+  @outings.report(upload.cell(), species.key_of(upload.species))
+  @uploads.put(id, upload)
+}
 
 // Deletes a removed member's uploads. The library calls it as that member.
 pub fn State.remove_member(edit self, edit tx: Tx, _member_id: Str) {
@@ -38,7 +43,7 @@ pub State is saved_state.Stored {
 
   fn rules(before: State, after: State, edit tx: Tx) {
     // A new table won't compile until it's listed here.
-    State { listings, uploads, outings: _ } = after
+    State { listings, uploads, outings } = after
     by_moderator = tx.role >= moderator_role
 
     listings_are_fixed = listings.all_changes(before.listings, (_, _, _) => false)
@@ -54,5 +59,15 @@ pub State is saved_state.Stored {
     })
 
     tx.guard_rule("an upload keeps its true uploader, time, point and file", true_to_origin)
+
+    all_reported = uploads.all_changes(before.uploads, (_, _, now) => {
+      upload = now else return true
+      outings.has_report(upload.cell(), species.key_of(upload.species))
+    })
+
+    tx.guard_rule("an outing knows of each of its birds", all_reported)
+
+    forgets_nothing = outings.has_all_of(before.outings)
+    tx.guard_rule("only a moderator makes an outing forget", by_moderator or forgets_nothing)
   }
 }

@@ -3,7 +3,7 @@
 import server/attachments
 import ./access { Attachment }
 import ./geo { Point }
-import ./species { DayOfYear, Season }
+import ./species { DayOfYear, Listing, Season }
 
 // Returns the name of the rule that this edit breaks, if any. "mo" is a moderator, and Ann has one
 // upload, "a".
@@ -26,7 +26,7 @@ fn put_upload(
 ) {
   attachment = Attachment { file: attachments.fake_file(file), media_type: "image/png" }
   point = Point { latitude, longitude: 0 }
-  state.uploads.put(id, Upload(uploader, "Robin", Moment.epoch(), point, attachment))
+  state.save_upload(id, Upload(uploader, "Robin", Moment.epoch(), point, attachment))
 }
 
 fn list_osprey(edit state: State) {
@@ -52,4 +52,17 @@ test "an upload keeps its true uploader, time, point and file" {
   expect broken_rule("mo", state => put_upload(edit state, "a", "mo")) == rule
   expect broken_rule("ann", state => put_upload(edit state, "a", "ann", latitude: 1)) == rule
   expect broken_rule("ann", state => put_upload(edit state, "a", "ann", file: "y")) == rule
+}
+
+test "an outing knows of each of its birds" {
+  broken = broken_rule("ann", state => {
+    _ = state.uploads.update("a", upload => { upload.species = "Osprey" })
+  })
+
+  expect broken == "an outing knows of each of its birds"
+}
+
+test "only a moderator makes an outing forget" {
+  expect broken_rule("ann", state => { state.outings = Outings() })
+    == "only a moderator makes an outing forget"
 }

@@ -48,15 +48,12 @@ fn create(caller: SignedIn<Text>, edit out: http.Stream, request: Request, new: 
       error.check(file.blob.size > 0, "send the file as the request's body")
       id = tx.new_id()
       upload = Upload(tx.user_id, new.species, new.seen_at, point, Attachment { file, media_type })
-      state.uploads.insert(id, upload)
-      state.outings.link(upload.cell())
-      http.json_of(201, views.view_of(access.viewer_for(caller), id, upload))
+      state.save_upload(id, upload)
+      http.json_of(201, views.show(state, caller, id))
     },
   )
 }
 
 fn show(caller: SignedIn<Text>, request: Request, id: Str) -> UploadView {
-  database.read(request, state => {
-    views.view_of(access.viewer_for(caller), id, error.found(state.uploads.get(id)))
-  })
+  database.read(request, state => views.show(state, caller, id))
 }

@@ -1,7 +1,10 @@
 // An upload as it's sent to a client.
+import error
 import json { Json }
+import server/http
 import ./access { Upload, Viewer }
 import ./geo { Location }
+import ./state { State }
 
 type Degrees = Decimal(6)
 
@@ -16,15 +19,23 @@ pub data UploadView is Json {
   uploader: Text,
   species: Text,
   seen_at: Moment,
+  is_protected: Bool,
   location: LocationView,
 }
 
-pub fn view_of(viewer: Viewer, id: Str, upload: Upload) -> UploadView {
+// Fails with 404 if there's no such upload.
+pub fn show(state: State, caller: http.SignedIn<Text>, id: Str) -> UploadView {
+  var viewer = access.viewer_for(state, caller)
+  view_of(edit viewer, id, error.found(state.uploads.get(id)))
+}
+
+pub fn view_of(edit viewer: Viewer, id: Str, upload: Upload) -> UploadView {
   UploadView {
     id,
     uploader: upload.uploader,
     species: upload.species,
     seen_at: upload.seen_at,
+    is_protected: viewer.is_protected(upload),
     location: location_view(viewer.location_of(upload)),
   }
 }

@@ -1,0 +1,72 @@
+// Who sees which location.
+import tasks
+import server/scenarios { checkpoint }
+import ./forum { list_species, nest, post, precision, sign_up, with_forum }
+
+with scenarios
+
+test "other members see only the square of a sensitive bird" {
+  with_forum((mo, ann, bo) => {
+    since = checkpoint()
+    id = post(ann, "hen-harrier")
+    expect bo.get("/uploads/{id}").json_at("location")
+      == `{"precision":"square","south":54.100000,"west":-2.600000,"north":54.200000,"east":-2.500000}`
+    expect precision(ann, id) == "exact" and precision(mo, id) == "exact"
+    expect ann.get("/uploads/{id}").json_at("is_protected") == "true"
+    expect since.was_logged("/uploads") and not since.was_logged("54.123456")
+  })
+}
+
+test "a common bird, or a rare one out of season, is shown exactly" {
+  with_forum((_, ann, bo) => {
+    expect precision(bo, post(ann, "Robin")) == "exact"
+    expect precision(bo, post(ann, "Hen Harrier", nest, "2026-11-10T08:30:00Z")) == "exact"
+  })
+}
+
+test "a sensitive bird protects its whole outing, and no other" {
+  with_forum((_, ann, bo) => {
+    cy = sign_up("cy")
+    earlier = post(ann, "Robin", "54.101,-2.56", "2026-05-10T06:30:00Z")
+    end_of_walk = post(ann, "Wren", "54.31,-2.56", "2026-05-10T12:00:00Z")
+    next_day = post(ann, "Robin", nest, "2026-05-11T08:30:00Z")
+    far_away = post(ann, "Robin", "51.5,-0.1")
+    _ = post(ann, "Hen Harrier")
+    expect precision(bo, earlier) == "square" and precision(bo, end_of_walk) == "exact"
+
+    // A companion's upload, in the next square, links the two ends of the walk.
+    companion = post(cy, "Dipper", "54.201,-2.56", "2026-05-10T10:15:00Z")
+    expect precision(bo, companion) == "square" and precision(bo, end_of_walk) == "square"
+    expect precision(ann, companion) == "square"
+    expect precision(bo, next_day) == "exact" and precision(bo, far_away) == "exact"
+  })
+}
+
+test "a listing takes effect on earlier outings at once, and so does its removal" {
+  with_forum((mo, ann, bo) => {
+    robin = post(ann, "Robin")
+    _ = post(ann, "Osprey")
+    _ = list_species(mo, "Osprey", from: "06-01")
+    expect precision(bo, robin) == "exact"
+    _ = list_species(mo, "Osprey", from: "05-01")
+    expect precision(bo, robin) == "square"
+    _ = mo.delete("/sensitive-species/Osprey")
+    expect precision(bo, robin) == "exact"
+  })
+}
+
+test "uploads and a listing that come at the same time protect the whole outing" {
+  with_forum((mo, ann, bo) => {
+    (first, last, _, _) = simulate(
+      only: [],
+      () => tasks.all(
+        () => post(ann, "Osprey", "54.15,-2.55"),
+        () => post(ann, "Robin", "54.35,-2.55"),
+        () => post(bo, "Wren", "54.25,-2.55"),
+        () => list_species(mo, "Osprey"),
+      ),
+    )
+
+    expect precision(bo, first) == "square" and precision(bo, last) == "square"
+  })
+}
