@@ -1,5 +1,6 @@
 // An upload, and who may see and change it. Its point and its file are private to this module, so
 // no route can get at either without asking here.
+import error
 import server/attachments
 import server/http
 import server/store
@@ -69,4 +70,18 @@ pub fn Viewer.is_protected(edit self, upload: Upload) -> Bool {
 pub fn Viewer.location_of(edit self, upload: Upload) -> Location {
   is_hidden = not @is_trusted_with(upload) and @is_protected(upload)
   if is_hidden { :square(upload.point.square()) } else { :exact(upload.point) }
+}
+
+// Returns the upload, if the caller may change or delete it.
+pub fn upload_to_change(state: State, caller: http.SignedIn<Text>, id: Str) -> Upload {
+  claim if succeeds {
+    caller.role >= moderator_role or caller.id == result.uploader
+  }
+
+  upload = error.found(state.uploads.get(id))
+  if not viewer_for(state, caller).is_trusted_with(upload) {
+    fail error.forbidden("only its uploader or a moderator can change an upload")
+  }
+
+  upload
 }

@@ -1,7 +1,7 @@
 // Who sees which location.
 import tasks
-import server/scenarios { checkpoint }
-import ./forum { list_species, nest, post, precision, sign_up, with_forum }
+import server/scenarios { becomes_true, checkpoint }
+import ./forum { list_species, nest, post, precision, identify, sign_up, with_forum }
 
 with scenarios
 
@@ -68,5 +68,35 @@ test "uploads and a listing that come at the same time protect the whole outing"
     )
 
     expect precision(bo, first) == "square" and precision(bo, last) == "square"
+  })
+}
+
+test "reidentifying a bird as sensitive protects its whole outing at once" {
+  with_forum((mo, ann, bo) => {
+    (buzzard, robin) = (post(ann, "Buzzard"), post(sign_up("cy"), "Robin", "54.2,-2.5"))
+    expect precision(bo, buzzard) == "exact" and precision(bo, robin) == "exact"
+    expect identify(if each(true, false) { ann } else { mo }, buzzard, "Hen Harrier").status()
+      == 200
+    expect precision(bo, buzzard) == "square" and precision(bo, robin) == "square"
+  })
+}
+
+type Retreat = renames | deletes | leaves
+
+test "an outing stays protected when a member takes back its sensitive bird" {
+  with_forum((_, ann, bo) => {
+    cy = sign_up("cy")
+    (harrier, robin) = (post(ann, "Hen Harrier"), post(cy, "Robin"))
+    match each(Retreat.all) {
+      :renames => expect identify(ann, harrier, "Buzzard").status() == 200
+      :deletes => expect ann.delete("/uploads/{harrier}").status() == 204
+      :leaves => {
+        expect ann.delete("/me").status() == 204
+        expect becomes_true(1m, () => bo.get("/uploads/{harrier}").status() == 404)
+      }
+    }
+
+    expect precision(bo, robin) == "square"
+    expect precision(bo, post(cy, "Wren")) == "square"
   })
 }

@@ -1,4 +1,5 @@
 // Helpers for the scenes, which run the real server on a simulated network, disk and clock.
+import json
 import server/scenarios { Reply, TestClient, anonymous, as_user }
 import ./main
 
@@ -66,4 +67,8 @@ pub fn with_forum(scene: fn(TestClient, TestClient, TestClient)) {
     expect list_species(mo, "Hen Harrier").status() == 200
     scene(mo, sign_up("ann"), sign_up("bo"))
   })
+}
+
+pub fn identify(client: TestClient, id: Str, species: Str) -> Reply {
+  client.patch("/uploads/{id}", json.object().put("species", species).finish())
 }

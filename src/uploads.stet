@@ -1,7 +1,8 @@
-// The routes for making an upload and looking at one.
+// The routes for making, showing, reidentifying and deleting an upload.
 import error
+import json { Json }
 import server/attachments
-import server/http { Request, SignedIn }
+import server/http { Request, Response, SignedIn }
 import server/rules
 import server/verbs { Verbs }
 import ./access { Attachment, Upload }
@@ -19,6 +20,8 @@ pub fn add_routes(edit router: http.Router<Text>) {
   })
 
   router.read("GET /uploads/:id", show)
+  router.write("PATCH /uploads/:id", reidentify)
+  router.write("DELETE /uploads/:id", delete)
 }
 
 data Sighting is http.Query {
@@ -56,4 +59,29 @@ fn create(caller: SignedIn<Text>, edit out: http.Stream, request: Request, new: 
 
 fn show(caller: SignedIn<Text>, request: Request, id: Str) -> UploadView {
   database.read(request, state => views.show(state, caller, id))
+}
+
+data Identification is Json { species: species.Name }
+
+fn reidentify(caller: SignedIn<Text>, request: Request, id: Str, new: Identification) -> Response {
+  database.write(request, caller, (state, tx) => {
+    var upload = access.upload_to_change(state, caller, id)
+    upload.species = new.species
+
+    // A server that's nearly full still has to protect a nest.
+    if species.is_sensitive(state.listings, species.key_of(new.species), upload.cell().hour) {
+      tx.allow_when_full()
+    }
+
+    state.save_upload(id, upload)
+    http.json_of(200, views.show(state, caller, id))
+  })
+}
+
+fn delete(caller: SignedIn<Text>, request: Request, id: Str) -> Response {
+  database.write(request, caller, (state, _) => {
+    _ = access.upload_to_change(state, caller, id)
+    state.uploads.remove(id)
+    http.empty(204)
+  })
 }

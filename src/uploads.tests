@@ -1,5 +1,5 @@
 import server/scenarios { anonymous, kill, start }
-import ./forum { moderator, post, sign_up, try_post, with_server }
+import ./forum { moderator, post, identify, sign_up, try_post, with_forum, with_server }
 
 with scenarios
 
@@ -35,5 +35,20 @@ test "an impossible sighting is refused" {
     expect try_post(ann, " ").status() == 400
     expect try_post(ann, "Robin", file: "").status() == 400
     expect try_post(anonymous(), "Robin").status() == 401
+  })
+}
+
+test "only its uploader or a moderator reidentifies or deletes an upload" {
+  with_forum((mo, ann, bo) => {
+    id = post(ann, "Robin")
+    expect identify(bo, id, "Wren").status() == 403
+    expect bo.delete("/uploads/{id}").status() == 403
+    expect bo.get("/uploads/{id}").text_at("species") == "Robin"
+
+    trusted = if each(true, false) { ann } else { mo }
+    expect identify(trusted, id, "Wren").text_at("species") == "Wren"
+    expect trusted.delete("/uploads/{id}").status() == 204
+    expect ann.get("/uploads/{id}").status() == 404
+    expect identify(trusted, id, "Wren").status() == 404
   })
 }
