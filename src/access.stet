@@ -16,6 +16,7 @@ pub type Upload {
   pub readonly uploader: Text,
   pub species: species.Name,
   pub readonly seen_at: SeenAt,
+  pub confirmed_by: Text? = none,  // the moderator who found no location in the file
   point: Point,
   attachment: Attachment,
 }
@@ -39,7 +40,7 @@ pub fn Upload.cell(self) -> Cell {
 
 // Whether the two differ only in what may be corrected after an upload is made.
 pub fn Upload.is_same_sighting(self, other: Upload) -> Bool {
-  self == Upload { ..other, species: @species }
+  self == Upload { ..other, species: @species, confirmed_by: @confirmed_by }
 }
 
 // A member who's looking at the State. `known` saves working out an outing's protection again for
@@ -67,9 +68,17 @@ pub fn Viewer.is_protected(edit self, upload: Upload) -> Bool {
   answer
 }
 
+fn Viewer.is_hidden(edit self, upload: Upload) -> Bool {
+  not @is_trusted_with(upload) and @is_protected(upload)
+}
+
 pub fn Viewer.location_of(edit self, upload: Upload) -> Location {
-  is_hidden = not @is_trusted_with(upload) and @is_protected(upload)
-  if is_hidden { :square(upload.point.square()) } else { :exact(upload.point) }
+  if @is_hidden(upload) { :square(upload.point.square()) } else { :exact(upload.point) }
+}
+
+// Returns none while the file is held back from this viewer.
+pub fn Viewer.attachment_of(edit self, upload: Upload) -> Attachment? {
+  if @is_hidden(upload) and upload.confirmed_by is none { none } else { upload.attachment }
 }
 
 // Returns the upload, if the caller may change or delete it.

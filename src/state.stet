@@ -60,6 +60,14 @@ pub State is saved_state.Stored {
 
     tx.guard_rule("an upload keeps its true uploader, time, point and file", true_to_origin)
 
+    truly_confirmed = uploads.all_changes(before.uploads, (_, was, now) => {
+      upload = now else return true
+      upload.confirmed_by == was?.confirmed_by
+        or (by_moderator and (upload.confirmed_by is none or upload.confirmed_by == tx.user_id))
+    })
+
+    tx.guard_rule("only a moderator confirms a file, in their own name", truly_confirmed)
+
     all_reported = uploads.all_changes(before.uploads, (_, _, now) => {
       upload = now else return true
       outings.has_report(upload.cell(), species.key_of(upload.species))

@@ -66,3 +66,14 @@ test "only a moderator makes an outing forget" {
   expect broken_rule("ann", state => { state.outings = Outings() })
     == "only a moderator makes an outing forget"
 }
+
+fn confirm_as(edit state: State, moderator: Str) {
+  _ = state.uploads.update("a", upload => { upload.confirmed_by = moderator })
+}
+
+test "only a moderator confirms a file, in their own name" {
+  rule = "only a moderator confirms a file, in their own name"
+  expect broken_rule("mo", state => confirm_as(edit state, "mo")) is none
+  expect broken_rule("mo", state => confirm_as(edit state, "max")) == rule
+  expect broken_rule("ann", state => confirm_as(edit state, each("ann", "mo"))) == rule
+}

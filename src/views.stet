@@ -14,6 +14,9 @@ data SquareView { south: Degrees, west: Degrees, north: Degrees, east: Degrees }
 type LocationView = exact(PointView) | square(SquareView)
 LocationView is Json { tag = :member("precision") }
 
+data FileView { media_type: Text, size: Int }
+
+// `file` is left out if the viewer may not download it.
 pub data UploadView is Json {
   id: Text,
   uploader: Text,
@@ -21,6 +24,8 @@ pub data UploadView is Json {
   seen_at: Moment,
   is_protected: Bool,
   location: LocationView,
+  is_confirmed: Bool,
+  file: FileView?,
 }
 
 // Fails with 404 if there's no such upload.
@@ -37,6 +42,9 @@ pub fn view_of(edit viewer: Viewer, id: Str, upload: Upload) -> UploadView {
     seen_at: upload.seen_at,
     is_protected: viewer.is_protected(upload),
     location: location_view(viewer.location_of(upload)),
+    is_confirmed: upload.confirmed_by is not none,
+    file: viewer.attachment_of(upload)
+      .map(it => FileView { media_type: it.media_type, size: it.file.blob.size }),
   }
 }
 
