@@ -83,3 +83,41 @@ pub fn Square.touching(self) -> List<Square> {
 
 // Where an upload was made, as far as some viewer may know.
 pub type Location = exact(Point) | square(Square)
+
+// A box that includes its edges. It crosses the date line if `west` is more than `east`.
+pub data Area { south: Latitude, west: Longitude, north: Latitude, east: Longitude }
+
+pub fn Area.from_degrees(
+  south: DegreesNorth,
+  west: DegreesEast,
+  north: DegreesNorth,
+  east: DegreesEast,
+) -> Area {
+  Area {
+    south: millionths(south),
+    west: millionths(west),
+    north: millionths(north),
+    east: millionths(east),
+  }
+}
+
+// Whether any of the location is in the area.
+pub fn Area.meets(self, location: Location) -> Bool {
+  match location {
+    :exact(point) =>
+      @south <= point.latitude <= @north and @meets_longitudes(point.longitude, point.longitude)
+    :square(square) => square.south() <= @north
+      and (@south < square.north() or square.north() == 90_000_000)
+      and @meets_longitudes(square.west(), square.east() - 1)
+  }
+}
+
+fn Area.meets_longitudes(self, first: Int, last: Int) -> Bool {
+  if @west > @east { return @west <= last or first <= @east }
+  (@west <= last and first <= @east) or (@east == 180_000_000 and first == -180_000_000)
+}
+
+// Blurring an upload never drops it from a search of an area that it's really in.
+pub proof fn a_square_is_found_wherever_its_point_is(area: Area, point: Point) {
+  claim if area.meets(:exact(point)) { area.meets(:square(point.square())) }
+}

@@ -21,3 +21,24 @@ test "the poles and the date line are on the grid" {
 test "any degrees in range make a point" (north: DegreesNorth, east: DegreesEast) {
   expect (F64(Point.from_degrees(north, east).latitude) / 1_000_000.0 - north).abs() < 0.000001
 }
+
+fn exactly(north: DegreesNorth, east: DegreesEast) -> Location {
+  :exact(Point.from_degrees(north, east))
+}
+
+test "an area includes its edges" {
+  area = Area.from_degrees(1.0, 2.0, 3.0, 4.0)
+  expect area.meets(exactly(each(1.0, 3.0), each(2.0, 4.0)))
+  expect not area.meets(exactly(each(0.999999, 3.000001), 3.0))
+  expect not area.meets(exactly(2.0, each(1.999999, 4.000001)))
+  expect area.meets(:square(square_at(3.05, 4.05)))
+  expect not area.meets(:square(each(square_at(0.95, 3.0), square_at(2.0, 1.95))))
+}
+
+test "an area may cross the date line, or end on it" {
+  across = Area.from_degrees(0.0, 179.0, 1.0, -179.0)
+  expect across.meets(exactly(0.5, each(179.5, 180.0, -179.5)))
+    and not across.meets(exactly(0.5, 0.0))
+  expect Area.from_degrees(0.0, 179.0, 1.0, 180.0).meets(exactly(0.5, 180.0))
+  expect Area.from_degrees(-90.0, -180.0, 90.0, 180.0).meets(exactly(90.0, 12.0))
+}

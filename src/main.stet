@@ -12,6 +12,7 @@ import server/saved_state
 import ./accounts
 import ./downloads
 import ./listings
+import ./search
 import ./state { admin_role, database, moderator_role }
 import ./uploads
 
@@ -24,6 +25,7 @@ fn add_routes(edit router: http.Router<Text>) {
   listings.add_routes(edit router)
   uploads.add_routes(edit router)
   downloads.add_routes(edit router)
+  search.add_routes(edit router)
   router.health("/healthz", () => true)
 }
 
