@@ -121,3 +121,44 @@ fn Area.meets_longitudes(self, first: Int, last: Int) -> Bool {
 pub proof fn a_square_is_found_wherever_its_point_is(area: Area, point: Point) {
   claim if area.meets(:exact(point)) { area.meets(:square(point.square())) }
 }
+
+const earth_radius_metres = 6_371_008.8
+
+fn radians(angle: Int) -> F64 { (F64(angle) / 1_000_000.0).to_radians() }
+
+fn arc_metres(angle: F64) -> Int {
+  (angle * earth_radius_metres).round().to_int() else panic("an arc is at most half the globe")
+}
+
+fn Location.centre(self) -> Point {
+  match self {
+    :exact(point) => point
+    :square(square) => Point {
+      latitude: square.south() + square_side / 2,
+      longitude: square.west() + square_side / 2,
+    }
+  }
+}
+
+// The great-circle distance, by the haversine formula. A square is measured to its centre.
+pub fn Point.metres_to(self, location: Location) -> Int {
+  to = location.centre()
+  along = (radians(to.latitude - @latitude) / 2.0).sin().powi(2)
+  across = (radians(to.longitude - @longitude) / 2.0).sin().powi(2)
+  haversine = along + radians(@latitude).cos() * radians(to.latitude).cos() * across
+
+  // Rounding can take the haversine just over 1 for opposite points.
+  arc_metres(2.0 * min(haversine, 1.0).sqrt().asin())
+}
+
+// Every row of squares, nearest first, each with a distance that nothing in it is nearer than.
+pub fn Point.rows_by_distance(self) -> List<(Row, Int)> {
+  var rows = List<(Row, Int)>()
+  for row in -900..900 {
+    gap = max(max(row * square_side - @latitude, @latitude - (row + 1) * square_side), 0)
+    rows.push((row, arc_metres(radians(gap)) - 1))  // The spare metre allows for rounding.
+  }
+
+  rows.sort_by_int(((_, metres)) => metres)
+  rows
+}

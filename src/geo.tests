@@ -42,3 +42,21 @@ test "an area may cross the date line, or end on it" {
   expect Area.from_degrees(0.0, 179.0, 1.0, 180.0).meets(exactly(0.5, 180.0))
   expect Area.from_degrees(-90.0, -180.0, 90.0, 180.0).meets(exactly(90.0, 12.0))
 }
+
+test "distances agree with known ones" {
+  london = Point.from_degrees(51.5074, -0.1278)
+  expect london.metres_to(:exact(london)) == 0
+  expect london.metres_to(exactly(48.8566, 2.3522)) / 1000 == 343
+  expect Point.from_degrees(0.0, 179.5).metres_to(exactly(0.0, -179.5)) == 111_195
+  expect Point.from_degrees(90.0, 0.0).metres_to(exactly(-90.0, 0.0)) == 20_015_114
+  expect Point.from_degrees(51.55, -0.15).metres_to(:square(london.square())) == 0
+}
+
+test "nothing in a row is nearer than the row's bound" (from: Point, to: Point) {
+  (_, bound) =
+    from.rows_by_distance().first_where(((row, _)) => row == to.square().row) else panic("no row")
+  same_meridian = Point { ..to, longitude: from.longitude }
+  for location in [Location.exact(to), :exact(same_meridian), :square(to.square())] {
+    expect from.metres_to(location) >= bound
+  }
+}

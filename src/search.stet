@@ -5,7 +5,7 @@ import json { Json }
 import server/http { Request, SignedIn }
 import server/verbs { Verbs }
 import ./access { Upload, Viewer }
-import ./geo { Area, DegreesEast, DegreesNorth }
+import ./geo { Area, DegreesEast, DegreesNorth, Point }
 import ./outings { OutingId }
 import ./species
 import ./state { database, State }
@@ -20,6 +20,8 @@ data Wanted is http.Query {
   west: DegreesEast?,
   north: DegreesNorth?,
   east: DegreesEast?,
+  near_latitude: DegreesNorth?,
+  near_longitude: DegreesEast?,
   species: species.Name?,
   uploader: Text?,
   outing_of: Text?,
@@ -80,7 +82,12 @@ data UploadPage is Json { uploads: List<UploadView>, next: Text? }
 fn search(caller: SignedIn<Text>, request: Request, wanted: Wanted) -> UploadPage {
   database.read(request, state => {
     var viewer = access.viewer_for(state, caller)
-    newest(state, edit viewer, wanted)
+    match (wanted.near_latitude, wanted.near_longitude) {
+      (none, none) => newest(state, edit viewer, wanted)
+      (some(north), some(east)) =>
+        nearest(state, edit viewer, wanted, Point.from_degrees(north, east))
+      else => fail error.bad_request("near_latitude and near_longitude go together")
+    }
   })
 }
 
@@ -92,4 +99,45 @@ fn newest(state: State, edit viewer: Viewer, wanted: Wanted) -> UploadPage {
   })
 
   UploadPage { uploads: page.items, next: page.next }
+}
+
+// A place in the order of distance. Ties go by id, so the order within a square says nothing.
+data Rank { metres: Int, id: Text }
+Rank is Ordered
+
+fn Rank.cursor(self) -> Text { "{@metres}.{@id}" }
+
+fn Rank.from_cursor(cursor: Str) -> Rank? {
+  (metres, id) = cursor.cut('.')
+  Rank { metres: try metres.to_int(), id: try id }
+}
+
+fn nearest(state: State, edit viewer: Viewer, wanted: Wanted, origin: Point) -> UploadPage {
+  filter = wanted.filter(state)
+  var after: Rank? = none
+  if not wanted.cursor.is_empty() {
+    after = error.check_field("cursor", Rank.from_cursor(wanted.cursor), "isn't from this search")
+  }
+
+  // This keeps one more than a page, to tell whether there's another.
+  var best = List<Rank>()
+  for (row, least_metres) in origin.rows_by_distance() {
+    if best.get(wanted.limit) is some(worst) and worst.metres < least_metres { break }
+    for entry in state.uploads.all_with_key(it => it.row, row) {
+      upload = entry.value()
+      if not filter.passes(state, edit viewer, upload) { continue }
+      rank = Rank { metres: origin.metres_to(viewer.location_of(upload)), id: entry.key() }
+      if after is some(last_sent) and rank <= last_sent { continue }
+      best.insert(best.partition_point(other => other < rank), rank)
+      best.truncate(wanted.limit + 1)
+    }
+  }
+
+  uploads = best.first_items(wanted.limit).map(rank => {
+    upload = state.uploads.get(rank.id) else panic("it was just found")
+    UploadView { ..views.view_of(edit viewer, rank.id, upload), distance_metres: rank.metres }
+  })
+
+  next = if best.size > wanted.limit { some(best[wanted.limit - 1].cursor()) } else { none }
+  UploadPage { uploads, next }
 }

@@ -1,3 +1,4 @@
+import random
 import server/scenarios { TestClient }
 import ./forum { post, with_forum }
 
@@ -48,10 +49,56 @@ test "uploads are listed newest first, and can be filtered" {
 
 test "a search that makes no sense is refused" {
   with_forum((_, _, bo) => {
-    for query in ["south=1", "south=2&west=0&north=1&east=1", "limit=0", "limit=201"] {
+    for query in [
+      "south=1", "south=2&west=0&north=1&east=1", "limit=0", "limit=201", "near_latitude=1",
+      "near_latitude=1&near_longitude=1&cursor=x",
+    ] {
       expect bo.get("/uploads?{query}").status() == 400
     }
 
     expect bo.get("/uploads?outing_of=nothing").status() == 404
+  })
+}
+
+test "sorting by distance uses only the location that the caller may see" {
+  with_forum((_, ann, bo) => {
+    (far, near) =
+      (post(ann, "Hen Harrier", "54.199,-2.501"), post(ann, "Hen Harrier", "54.101,-2.599"))
+    robin = post(ann, "Robin", "54.12,-2.58", "2026-05-12T08:30:00Z")
+    from_corner = "near_latitude=54.1&near_longitude=-2.6"
+    expect found(ann, from_corner) == [near, robin, far]
+    expect found(bo, from_corner) == [robin, far, near]
+    expect found(bo, "{from_corner}&species=Robin") == [robin]
+
+    from_centre = bo.get("/uploads?near_latitude=54.15&near_longitude=-2.55")
+    expect from_centre.int_at("uploads.0.distance_metres") == 0
+    expect from_centre.int_at("uploads.1.distance_metres") == 0
+  })
+}
+
+test "the pages of a sort by distance have every upload once, nearest first" {
+  with_forum((_, ann, bo) => {
+    var rng = random.new(each(1, 2, 3)), ranked = List<(Int, Text)>()
+    origin = Point.from_degrees(0.02, 179.97)
+    for i in 0..30 {
+      north = F64(rng.below(100) - 50) / 100.0
+      east = (179.5 + F64(rng.below(50)) / 100.0) * if i % 2 == 0 { 1.0 } else { -1.0 }
+      point = Point.from_degrees(north, east)
+      if i % 3 == 0 {
+        ranked.push(
+          (origin.metres_to(:square(point.square())), post(ann, "Hen Harrier", "{north},{east}"))
+        )
+      } else {
+        ranked.push(
+          (
+            origin.metres_to(:exact(point)),
+            post(ann, "Robin", "{north},{east}", "2026-01-01T12:00:00Z"),
+          )
+        )
+      }
+    }
+
+    expect found(bo, "near_latitude=0.02&near_longitude=179.97")
+      == ranked.sorted().map(((_, id)) => id)
   })
 }

@@ -2,6 +2,7 @@
 import server/saved_state { Tx }
 import server/store
 import ./access { Upload }
+import ./geo
 import ./outings { Outings }
 import ./species { Listings }
 
@@ -9,10 +10,13 @@ import ./species { Listings }
 pub const moderator_role = 1
 pub const admin_role = 2
 
-pub data UploadIndexes { uploader: store.Index<Text> }
+pub data UploadIndexes { uploader: store.Index<Text>, row: store.Index<geo.Row> }
 
 pub UploadIndexes is store.Indexes<Text, Upload> {
-  fn add_keys(edit self, _id: Text, upload: Upload) { @uploader.add(upload.uploader) }
+  fn add_keys(edit self, _id: Text, upload: Upload) {
+    @uploader.add(upload.uploader)
+    @row.add(upload.cell().square.row)
+  }
 }
 
 pub type State {

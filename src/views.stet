@@ -26,6 +26,7 @@ pub data UploadView is Json {
   location: LocationView,
   is_confirmed: Bool,
   file: FileView?,
+  distance_metres: Int? = none,
 }
 
 // Fails with 404 if there's no such upload.
