@@ -12,6 +12,7 @@ import server/saved_state
 import ./accounts
 import ./downloads
 import ./listings
+import ./reviews
 import ./search
 import ./state { admin_role, database, moderator_role }
 import ./uploads
@@ -25,6 +26,7 @@ fn add_routes(edit router: http.Router<Text>) {
   listings.add_routes(edit router)
   uploads.add_routes(edit router)
   downloads.add_routes(edit router)
+  reviews.add_routes(edit router)
   search.add_routes(edit router)
   router.health("/healthz", () => true)
 }

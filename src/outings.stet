@@ -64,13 +64,36 @@ pub fn Outings.outing_at(self, cell: Cell) -> OutingId {
   @cells.get(cell) else panic("every upload's cell is in an outing")
 }
 
+fn Outings.cells_of(self, outing: OutingId) -> List<Cell> {
+  @cells.all_with_key(it => it.outing, outing).keys()
+}
+
+// The species that were reported in the outing in a season that they're listed for. One may come
+// more than once.
+pub fn Outings.sensitive_species(self, listings: Listings, outing: OutingId) -> List<species.Key> {
+  var found = List<species.Key>()
+  for cell in @cells_of(outing) {
+    for (_, key) in @reports.all().under(cell).keys() {
+      if species.is_sensitive(listings, key, cell.hour) { found.push(key) }
+    }
+  }
+
+  found
+}
+
 pub fn Outings.is_protected(self, listings: Listings, outing: OutingId) -> Bool {
-  @cells.all_with_key(it => it.outing, outing).keys().any(cell => {
-    @reports.all()
-      .under(cell)
-      .keys()
-      .any(((_, key)) => species.is_sensitive(listings, key, cell.hour))
-  })
+  not @sensitive_species(listings, outing).is_empty()
+}
+
+// Removes the outing and its reports, and returns the cells that it had.
+pub fn Outings.forget(edit self, outing: OutingId) -> List<Cell> {
+  forgotten = @cells_of(outing)
+  for cell in forgotten {
+    @cells.remove(cell)
+    _ = @reports.remove_range(:under(cell))
+  }
+
+  forgotten
 }
 
 // Records that this species was reported in this cell.
@@ -131,7 +154,7 @@ fn Outings.move_cells(edit self, from: OutingId, to: OutingId) {
       == if (old self).cells.row(cell) == from { some(to) } else { (old self).cells.row(cell) }
   }
 
-  moving = @cells.all_with_key(it => it.outing, from).keys()
+  moving = @cells_of(from)
   for done, cell in moving {
     invariant every other: Cell {
       @cells.row(other)

@@ -50,16 +50,11 @@ data Filter {
 }
 
 fn Wanted.filter(self, state: State) -> Filter {
-  var outing: OutingId? = none
-  if @outing_of is some(id) {
-    outing = state.outings.outing_at(error.found(state.uploads.get(id)).cell())
-  }
-
   Filter {
     area: @area(),
     species: @species.map(name => species.key_of(name)),
     uploader: @uploader,
-    outing,
+    outing: @outing_of.map(id => state.outing_of(id)),
     awaiting_confirmation: @awaiting_confirmation,
   }
 }

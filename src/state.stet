@@ -1,21 +1,27 @@
 // The stored data, and the rules that every change to it has to follow.
+import error
 import server/saved_state { Tx }
 import server/store
 import ./access { Upload }
 import ./geo
-import ./outings { Outings }
+import ./outings { Cell, OutingId, Outings }
 import ./species { Listings }
 
 // A role includes those below it, and a plain member's is 0.
 pub const moderator_role = 1
 pub const admin_role = 2
 
-pub data UploadIndexes { uploader: store.Index<Text>, row: store.Index<geo.Row> }
+pub data UploadIndexes {
+  uploader: store.Index<Text>,
+  row: store.Index<geo.Row>,
+  cell: store.Index<Cell>,
+}
 
 pub UploadIndexes is store.Indexes<Text, Upload> {
   fn add_keys(edit self, _id: Text, upload: Upload) {
     @uploader.add(upload.uploader)
     @row.add(upload.cell().square.row)
+    @cell.add(upload.cell())
   }
 }
 
@@ -32,6 +38,21 @@ pub const database = saved_state.Database<State>.new()
 pub fn State.save_upload(edit self, id: Str, take upload: Upload) {
   @outings.report(upload.cell(), species.key_of(upload.species))
   @uploads.put(id, upload)
+}
+
+// Fails with 404 if there's no such upload.
+pub fn State.outing_of(self, upload_id: Str) -> OutingId {
+  @outings.outing_at(error.found(@uploads.get(upload_id)).cell())
+}
+
+// Builds the outing again from the uploads that it has now, so that it forgets those that were
+// deleted and what the others used to be identified as.
+pub fn State.reassess(edit self, outing: OutingId) {
+  for cell in @outings.forget(outing) {
+    for upload in @uploads.all_with_key(it => it.cell, cell).values() {
+      @outings.report(cell, species.key_of(upload.species))
+    }
+  }
 }
 
 // Deletes a removed member's uploads. The library calls it as that member.

@@ -1,0 +1,30 @@
+// The routes by which a moderator sees why an outing is protected, and ends a protection that
+// rests on a mistake.
+import json { Json }
+import server/http { Request, Response, Staff }
+import server/verbs { Verbs }
+import ./outings { OutingId }
+import ./state { database, State }
+
+pub fn add_routes(edit router: http.Router<Text>) {
+  router.read("GET /uploads/:id/outing", show)
+  router.write("POST /uploads/:id/outing/reassessment", reassess)
+}
+
+data OutingView is Json { protected_for: List<Text> }
+
+fn view_of(state: State, outing: OutingId) -> OutingView {
+  keys = Set.of(state.outings.sensitive_species(state.listings, outing)).keys()
+  OutingView { protected_for: state.listings.get_all(keys).map(((_, listing)) => listing.name) }
+}
+
+fn show(_: Staff<Text>, request: Request, id: Str) -> OutingView {
+  database.read(request, state => view_of(state, state.outing_of(id)))
+}
+
+fn reassess(caller: Staff<Text>, request: Request, id: Str) -> Response {
+  database.write(request, caller, (state, _) => {
+    state.reassess(state.outing_of(id))
+    http.json_of(200, view_of(state, state.outing_of(id)))
+  })
+}

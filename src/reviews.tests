@@ -1,0 +1,39 @@
+import server/scenarios
+import ./forum { identify, post, precision, with_forum }
+
+with scenarios
+
+test "a moderator ends a protection that rested on a misidentification" {
+  with_forum((mo, ann, bo) => {
+    (mistake, robin) = (post(ann, "hen harrier"), post(ann, "Robin"))
+    reassessment = "/uploads/{robin}/outing/reassessment"
+
+    // It stays while the bird is still said to be a harrier.
+    expect mo.post(reassessment, "").body == `{"protected_for":["Hen Harrier"]}`
+    expect precision(bo, robin) == "square"
+
+    _ = identify(ann, mistake, "Buzzard")
+    expect mo.get("/uploads/{robin}/outing").body == `{"protected_for":["Hen Harrier"]}`
+    expect ann.post(reassessment, "").status() == 403
+    expect ann.get("/uploads/{robin}/outing").status() == 403
+    expect precision(bo, robin) == "square"
+
+    expect mo.post(reassessment, "").body == `{"protected_for":[]}`
+    expect precision(bo, robin) == "exact" and precision(bo, mistake) == "exact"
+  })
+}
+
+test "reassessing splits an outing where a link was deleted, and leaves other outings alone" {
+  with_forum((mo, ann, bo) => {
+    _ = post(ann, "Hen Harrier")
+    (beside, link) = (post(ann, "Robin"), post(ann, "Wren", "54.25,-2.55"))
+    beyond = post(ann, "Dipper", "54.35,-2.55")
+    (other_harrier, other_robin) = (post(ann, "Hen Harrier", "57,-4"), post(ann, "Robin", "57,-4"))
+    for id in [link, other_harrier] { _ = ann.delete("/uploads/{id}") }
+    expect precision(bo, beyond) == "square"
+
+    expect mo.post("/uploads/{beyond}/outing/reassessment", "").status() == 200
+    expect precision(bo, beyond) == "exact"
+    expect precision(bo, beside) == "square" and precision(bo, other_robin) == "square"
+  })
+}
