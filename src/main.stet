@@ -3,7 +3,6 @@
 import cores
 import settings
 import system
-import server/attachments
 import server/auth
 import server/config
 import server/http
@@ -12,14 +11,11 @@ import server/saved_state
 import ./accounts
 import ./downloads
 import ./listings
+import ./quotas
 import ./reviews
 import ./search
 import ./state { admin_role, database, moderator_role }
 import ./uploads
-
-const store_options: saved_state.Options = saved_state.Options {
-  files: attachments.Options { max_bytes_per_owner: 10_000_000_000 },
-}
 
 fn add_routes(edit router: http.Router<Text>) {
   accounts.add_routes(edit router)
@@ -43,7 +39,7 @@ pub fn main() {
 
   // Check the settings first, since opening the data may upgrade it, and that can't be undone.
   http_config.validate(host)
-  with saved_state.Store = database.open(store_options) {
+  with saved_state.Store = database.open(saved_state.Options { files: quotas.file_quota }) {
     members.add_admin_from_env("ADMIN_NAME", "ADMIN_PASSWORD", database, role: admin_role)
     cores.each(config.core_count(port), _ => {
       http.serve(

@@ -29,6 +29,7 @@ pub type State {
   pub listings: Listings = store.Table(),
   pub uploads: store.Table<Text, Upload, store.InMemory, UploadIndexes> = store.Table(),
   pub outings: Outings = Outings(),
+  pub reports_made: store.Table<Text, Size> = store.Table(),  // by member
 }
 
 pub State is store.Tables
@@ -58,7 +59,8 @@ pub fn State.reassess(edit self, outing: OutingId) {
 // Deletes a removed member's uploads. The library calls it as that member.
 pub fn State.remove_member(edit self, edit tx: Tx, _member_id: Str) {
   // A new table won't compile until it's listed here. Outings name nobody, and have to stay.
-  State { listings: _, uploads: _, outings: _ } = self
+  State { listings: _, uploads: _, outings: _, reports_made: _ } = self
+  @reports_made.remove(tx.user_id)
   for id in @uploads.all_with_key(it => it.uploader, tx.user_id).keys() { @uploads.remove(id) }
 }
 
@@ -68,7 +70,7 @@ pub State is saved_state.Stored {
 
   fn rules(before: State, after: State, edit tx: Tx) {
     // A new table won't compile until it's listed here.
-    State { listings, uploads, outings } = after
+    State { listings, uploads, outings, reports_made: _ } = after
     by_moderator = tx.role >= moderator_role
 
     listings_are_fixed = listings.all_changes(before.listings, (_, _, _) => false)

@@ -8,11 +8,10 @@ import server/verbs { Verbs }
 import ./access { Attachment, Upload }
 import ./geo { DegreesEast, DegreesNorth, Point }
 import ./hours { SeenAt }
+import ./quotas { max_file_bytes }
 import ./species
 import ./state { database }
 import ./views { UploadView }
-
-const max_file_bytes = 100_000_000
 
 pub fn add_routes(edit router: http.Router<Text>) {
   router.with(http.Options { max_body: max_file_bytes, stream_body: true }, group => {
@@ -46,9 +45,13 @@ fn create(caller: SignedIn<Text>, edit out: http.Stream, request: Request, new: 
     max_file_bytes,
     edit out,
     database,
-    (_, tx) => tx.user_id,
+    (state, tx) => {
+      quotas.check_room_for_upload(state, tx)
+      tx.user_id
+    },
     (state, tx, file) => {
       error.check(file.blob.size > 0, "send the file as the request's body")
+      quotas.count_report(edit state, tx)
       id = tx.new_id()
       upload = Upload(tx.user_id, new.species, new.seen_at, point, Attachment { file, media_type })
       state.save_upload(id, upload)
@@ -68,9 +71,11 @@ fn reidentify(caller: SignedIn<Text>, request: Request, id: Str, new: Identifica
     var upload = access.upload_to_change(state, caller, id)
     upload.species = new.species
 
-    // A server that's nearly full still has to protect a nest.
+    // Neither a quota nor a server that's nearly full may stop a nest from being protected.
     if species.is_sensitive(state.listings, species.key_of(new.species), upload.cell().hour) {
       tx.allow_when_full()
+    } else {
+      quotas.count_report(edit state, tx)
     }
 
     state.save_upload(id, upload)

@@ -1,4 +1,4 @@
-import server/scenarios { anonymous, kill, start }
+import server/scenarios { anonymous, kill, start, stored_rows }
 import ./forum { moderator, post, identify, sign_up, try_post, with_forum, with_server }
 
 with scenarios
@@ -50,5 +50,16 @@ test "only its uploader or a moderator reidentifies or deletes an upload" {
     expect trusted.delete("/uploads/{id}").status() == 204
     expect ann.get("/uploads/{id}").status() == 404
     expect identify(trusted, id, "Wren").status() == 404
+  })
+}
+
+test "uploads and reidentifications count as reports, unless one protects a nest" {
+  with_forum((_, ann, _) => {
+    id = post(ann, "Robin")
+    _ = identify(ann, id, "Wren")
+    counted = stored_rows("reports_made")
+    expect counted.size == 1 and counted[0].value == "2"
+    _ = identify(ann, id, "Hen Harrier")
+    expect stored_rows("reports_made") == counted
   })
 }
