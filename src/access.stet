@@ -35,6 +35,9 @@ pub fn Upload.new(
 
 // Any member may know this.
 pub fn Upload.cell(self) -> Cell {
+  claim geo.is_inside(@point, result.square)
+  claim result.hour * 3600 <= @seen_at.seconds() < (result.hour + 1) * 3600
+
   Cell { square: @point.square(), hour: hours.hour_of(@seen_at) }
 }
 
@@ -51,6 +54,16 @@ pub type Viewer {
   is_moderator: Bool,
   known: Map<OutingId, Bool> = Map(),
 }
+  claim every outing, answer in @known {
+    answer == @state.outings.has_sensitive_bird(@state.listings, outing)
+  }
+
+// Whether this is another member's upload, in an outing that has a sensitive bird.
+spec fn Viewer.must_not_locate(self, upload: Upload) -> Bool {
+  not @is_moderator
+    and @id != upload.uploader
+    and @state.outings.protects(@state.listings, upload.cell())
+}
 
 pub fn viewer_for(state: State, caller: http.SignedIn<Text>) -> Viewer {
   claim result.id == caller.id and result.is_moderator == (caller.role >= moderator_role)
@@ -61,6 +74,8 @@ pub fn viewer_for(state: State, caller: http.SignedIn<Text>) -> Viewer {
 fn Viewer.is_trusted_with(self, upload: Upload) -> Bool { @is_moderator or @id == upload.uploader }
 
 pub fn Viewer.is_protected(edit self, upload: Upload) -> Bool {
+  claim result == (old self).state.outings.protects((old self).state.listings, upload.cell())
+
   outing = @state.outings.outing_at(upload.cell())
   if @known.get(outing) is some(answer) { return answer }
   answer = @state.outings.is_protected(@state.listings, outing)
@@ -73,11 +88,19 @@ fn Viewer.is_hidden(edit self, upload: Upload) -> Bool {
 }
 
 pub fn Viewer.location_of(edit self, upload: Upload) -> Location {
+  claim match result {
+    :square(square) => (old self).must_not_locate(upload) and geo.is_inside(upload.point, square)
+    :exact(point) => not (old self).must_not_locate(upload) and point == upload.point
+  }
+
   if @is_hidden(upload) { :square(upload.point.square()) } else { :exact(upload.point) }
 }
 
 // Returns none while the file is held back from this viewer.
 pub fn Viewer.attachment_of(edit self, upload: Upload) -> Attachment? {
+  claim (result is none) == ((old self).must_not_locate(upload) and upload.confirmed_by is none)
+  claim if result is some(attachment) { attachment == upload.attachment }
+
   if @is_hidden(upload) and upload.confirmed_by is none { none } else { upload.attachment }
 }
 

@@ -65,28 +65,71 @@ pub fn Outings.outing_at(self, cell: Cell) -> OutingId {
 }
 
 fn Outings.cells_of(self, outing: OutingId) -> List<Cell> {
+  claim every cell: Cell { result.has(cell) == (@cells.row(cell) == outing) }
+
   @cells.all_with_key(it => it.outing, outing).keys()
+}
+
+// Whether a bird was reported in the cell, at a time for which its species is listed.
+pub spec fn Outings.has_sensitive_bird_in(self, listings: Listings, cell: Cell) -> Bool {
+  any key: species.Key {
+    @reports.row((cell, key)) is not none and species.is_sensitive(listings, key, cell.hour)
+  }
+}
+
+pub spec fn Outings.has_sensitive_bird(self, listings: Listings, outing: OutingId) -> Bool {
+  any cell: Cell {
+    @cells.row(cell) == outing and @has_sensitive_bird_in(listings, cell)
+  }
+}
+
+pub spec fn Outings.protects(self, listings: Listings, cell: Cell) -> Bool {
+  @cells.row(cell) is some(outing) and @has_sensitive_bird(listings, outing)
 }
 
 // The species that were reported in the outing in a season that they're listed for. One may come
 // more than once.
 pub fn Outings.sensitive_species(self, listings: Listings, outing: OutingId) -> List<species.Key> {
+  claim result.is_empty() == not @has_sensitive_bird(listings, outing)
+
   var found = List<species.Key>()
-  for cell in @cells_of(outing) {
-    for (_, key) in @reports.all().under(cell).keys() {
-      if species.is_sensitive(listings, key, cell.hour) { found.push(key) }
-    }
+  cells = @cells_of(outing)
+  for done, cell in cells {
+    invariant found.is_empty()
+      == every earlier in cells[..done] { not @has_sensitive_bird_in(listings, earlier) }
+
+    found.append(@sensitive_species_in(listings, cell))
   }
 
   found
 }
 
+fn Outings.sensitive_species_in(self, listings: Listings, cell: Cell) -> List<species.Key> {
+  claim result.is_empty() == not @has_sensitive_bird_in(listings, cell)
+
+  keys = @reports.keys_in(:under(cell))
+  prove every pair in keys {
+    pair.0.hour == cell.hour
+      and pair.0.square.row == cell.square.row
+      and pair.0.square.column == cell.square.column
+  }
+
+  prove every pair in keys { pair == (cell, pair.1) }
+  reported = keys.map(((_, key)) => key)
+  prove every key: species.Key { reported.has(key) == (@reports.row((cell, key)) is not none) }
+  reported.filter(key => species.is_sensitive(listings, key, cell.hour))
+}
+
 pub fn Outings.is_protected(self, listings: Listings, outing: OutingId) -> Bool {
+  claim result == @has_sensitive_bird(listings, outing)
+
   not @sensitive_species(listings, outing).is_empty()
 }
 
 // Removes the outing and its reports, and returns the cells that it had.
 pub fn Outings.forget(edit self, outing: OutingId) -> List<Cell> {
+  claim if (old self).is_linked() { @is_linked() }
+
   forgotten = @cells_of(outing)
   for cell in forgotten {
     @cells.remove(cell)
@@ -98,6 +141,21 @@ pub fn Outings.forget(edit self, outing: OutingId) -> List<Cell> {
 
 // Records that this species was reported in this cell.
 pub fn Outings.report(edit self, cell: Cell, key: species.Key) {
+  claim @has_report(cell, key)
+  claim if (old self).is_linked() { @is_linked() }
+
+  // No report ends a protection.
+  claim every listings: Listings, other: Cell {
+    if (old self).protects(listings, other) { @protects(listings, other) }
+  }
+
+  // A sensitive bird protects its own cell, and all the others in its outing.
+  claim every listings: Listings, other: Cell {
+    if species.is_sensitive(listings, key, cell.hour) and @together(cell, other) {
+      @protects(listings, other)
+    }
+  }
+
   @link(cell)
   @reports.put((cell, key), ())
 }
@@ -113,7 +171,7 @@ pub fn Outings.has_all_of(self, before: Outings) -> Bool {
 
 // Adds a cell, and joins all the outings that are close to it into one.
 fn Outings.link(edit self, cell: Cell) {
-  claim @cells.row(cell) is not none
+  claim @cells.row(cell) is not none and identical(@reports, (old self).reports)
   claim if (old self).is_linked() { @is_linked() }
 
   // No outing is split.

@@ -45,7 +45,14 @@ pub DayOfYear is FromText {
 // It includes both days, and runs over the new year if `to` comes before `from`.
 pub data Season is Json { from: DayOfYear, to: DayOfYear }
 
+// How far `day` comes after `start`, going round a year of twelve 31-day months.
+spec fn days_after(start: DayOfYear, day: DayOfYear) -> Int {
+  ((day.month - start.month) * 31 + day.day - start.day).floor_mod(372)
+}
+
 fn Season.has(self, day: DayOfYear) -> Bool {
+  claim result == (days_after(@from, day) <= days_after(@from, @to))
+
   if @from <= @to { @from <= day and day <= @to } else { @from <= day or day <= @to }
 }
 
@@ -67,6 +74,10 @@ fn local_day(hour: Hour, offset: ZoneOffset) -> DayOfYear {
 // A season's days are local ones, and the service doesn't know the bird's time zone. So an hour is
 // in season if it is in any zone. The westmost, the eastmost and UTC have all the dates there are.
 fn Listing.covers(self, hour: Hour) -> Bool {
+  claim result == any offset: ZoneOffset {
+    any season in @seasons { season.has(local_day(hour, offset)) }
+  }
+
   (west, utc, east) = (local_day(hour, -12), local_day(hour, 0), local_day(hour, 14))
   @seasons.any(season => season.has(west) or season.has(utc) or season.has(east))
 }

@@ -104,5 +104,11 @@ pub State is saved_state.Stored {
 
     forgets_nothing = outings.has_all_of(before.outings)
     tx.guard_rule("only a moderator makes an outing forget", by_moderator or forgets_nothing)
+
+    if not tx.skips_proof {
+      proved require if before.outings.is_linked() { outings.is_linked() }
+    }
   }
 }
+
+pub proof fn a_new_state_is_linked() { claim State {}.outings.is_linked() }
