@@ -76,7 +76,7 @@ test "reidentifying a bird as sensitive protects its whole outing at once" {
     (buzzard, robin) = (post(ann, "Buzzard"), post(sign_up("cy"), "Robin", "54.2,-2.5"))
     expect precision(bo, buzzard) == "exact" and precision(bo, robin) == "exact"
     expect identify(if each(true, false) { ann } else { mo }, buzzard, "Hen Harrier").status()
-      == 200
+      == 204
     expect precision(bo, buzzard) == "square" and precision(bo, robin) == "square"
   })
 }
@@ -88,7 +88,7 @@ test "an outing stays protected when a member takes back its sensitive bird" {
     cy = sign_up("cy")
     (harrier, robin) = (post(ann, "Hen Harrier"), post(cy, "Robin"))
     match each(Retreat.all) {
-      :renames => expect identify(ann, harrier, "Buzzard").status() == 200
+      :renames => expect identify(ann, harrier, "Buzzard").status() == 204
       :deletes => expect ann.delete("/uploads/{harrier}").status() == 204
       :leaves => {
         expect ann.delete("/me").status() == 204

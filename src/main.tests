@@ -36,7 +36,7 @@ test "whatever fails, a reidentification and its outing's protection are saved t
     (buzzard, robin) = (post(ann, "Buzzard"), post(ann, "Robin"))
     reply = simulate(() => identify(mo, buzzard, "Hen Harrier"))
     is_saved = bo.get("/uploads/{buzzard}").text_at("species") == "Hen Harrier"
-    if reply.end is :status(200) { expect is_saved }
+    if reply.end is :status(204) { expect is_saved }
     expect (precision(bo, robin) == "square") == is_saved
   })
 }

@@ -8,7 +8,11 @@ import ./state { database, State }
 
 pub fn add_routes(edit router: http.Router<Text>) {
   router.read("GET /uploads/:id/outing", show)
-  router.write("POST /uploads/:id/outing/reassessment", reassess)
+
+  // This links every upload in the outing again.
+  router.with(http.Options { cpu: 10s }, group => {
+    group.write("POST /uploads/:id/outing/reassessment", reassess)
+  })
 }
 
 data OutingView is Json { protected_for: List<Text> }

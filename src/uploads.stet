@@ -30,6 +30,10 @@ data Sighting is http.Query {
   longitude: DegreesEast,
 }
 
+// A write doesn't reply with the upload. Working out its protection takes as long as its outing is
+// large, and every other writer would have to wait for that.
+data NewUpload is Json { id: Text }
+
 // The body is the file.
 fn create(caller: SignedIn<Text>, edit out: http.Stream, request: Request, new: Sighting) {
   // A day's grace allows for a camera that's set to the wrong time zone.
@@ -55,13 +59,16 @@ fn create(caller: SignedIn<Text>, edit out: http.Stream, request: Request, new: 
       id = tx.new_id()
       upload = Upload(tx.user_id, new.species, new.seen_at, point, Attachment { file, media_type })
       state.save_upload(id, upload)
-      http.json_of(201, views.show(state, caller, id))
+      http.json_of(201, NewUpload { id })
     },
   )
 }
 
 fn show(caller: SignedIn<Text>, request: Request, id: Str) -> UploadView {
-  database.read(request, state => views.show(state, caller, id))
+  database.read(request, state => {
+    var viewer = access.viewer_for(state, caller)
+    views.view_of(edit viewer, id, error.found(state.uploads.get(id)))
+  })
 }
 
 data Identification is Json { species: species.Name }
@@ -79,7 +86,7 @@ fn reidentify(caller: SignedIn<Text>, request: Request, id: Str, new: Identifica
     }
 
     state.save_upload(id, upload)
-    http.json_of(200, views.show(state, caller, id))
+    http.empty(204)
   })
 }
 

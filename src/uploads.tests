@@ -46,7 +46,8 @@ test "only its uploader or a moderator reidentifies or deletes an upload" {
     expect bo.get("/uploads/{id}").text_at("species") == "Robin"
 
     trusted = if each(true, false) { ann } else { mo }
-    expect identify(trusted, id, "Wren").text_at("species") == "Wren"
+    expect identify(trusted, id, "Wren").status() == 204
+    expect bo.get("/uploads/{id}").text_at("species") == "Wren"
     expect trusted.delete("/uploads/{id}").status() == 204
     expect ann.get("/uploads/{id}").status() == 404
     expect identify(trusted, id, "Wren").status() == 404

@@ -1,10 +1,7 @@
 // An upload as it's sent to a client.
-import error
 import json { Json }
-import server/http
 import ./access { Upload, Viewer }
 import ./geo { Location }
-import ./state { State }
 
 type Degrees = Decimal(6)
 
@@ -27,12 +24,6 @@ pub data UploadView is Json {
   is_confirmed: Bool,
   file: FileView?,
   distance_metres: Int? = none,
-}
-
-// Fails with 404 if there's no such upload.
-pub fn show(state: State, caller: http.SignedIn<Text>, id: Str) -> UploadView {
-  var viewer = access.viewer_for(state, caller)
-  view_of(edit viewer, id, error.found(state.uploads.get(id)))
 }
 
 pub fn view_of(edit viewer: Viewer, id: Str, upload: Upload) -> UploadView {

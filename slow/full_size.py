@@ -1,0 +1,114 @@
+#!/usr/bin/env python3
+"""Fills the built server to its quotas, and times each route at its worst.
+
+Usage: slow/full_size.py PROGRAM
+"""
+import datetime, http.client, json, os, socket, subprocess, sys, tempfile, time
+from concurrent.futures import ThreadPoolExecutor
+
+UPLOADS_EACH = 10_000
+CHAIN = 25_000  # Two of these hold as many reports as one member can ever make.
+PASSWORD = "a long password"
+
+with socket.socket() as probe:
+    probe.bind(("127.0.0.1", 0))
+    PORT = probe.getsockname()[1]
+
+
+def call(token, method, path, body=None, status=200):
+    headers = {"authorization": f"Bearer {token}"} if token else {}
+    if isinstance(body, dict):
+        body, headers["content-type"] = json.dumps(body), "application/json"
+    connection = http.client.HTTPConnection("127.0.0.1", PORT, timeout=120)
+    connection.request(method, path, body, headers)
+    response = connection.getresponse()
+    text = response.read()
+    connection.close()
+    assert response.status == status, (method, path, response.status, text)
+    return json.loads(text) if text else None
+
+
+def timed(label, work):
+    began = time.monotonic()
+    result = work()
+    print(f"{(time.monotonic() - began) * 1000:9.0f} ms  {label}", flush=True)
+    return result
+
+
+def join(name):
+    return call(None, "POST", "/join", {"name": name, "password": PASSWORD})["token"]
+
+
+def upload(token, hour, north=54.15, east=-2.55, species="Robin", status=201):
+    at = datetime.datetime(2010, 1, 1) + datetime.timedelta(hours=hour)
+    query = f"species={species}&seen_at={at.isoformat()}Z&latitude={north}&longitude={east}"
+    return call(token, "POST", f"/uploads?{query}", b"photo", status).get("id")
+
+
+def fill(count, make):
+    with ThreadPoolExecutor(16) as pool:
+        return list(pool.map(make, range(count)))
+
+
+def check(server):
+    boss = call(None, "POST", "/login", {"name": "boss", "password": PASSWORD})["token"]
+    members, bo = [join(f"member{i}") for i in range(10)], join("bo")
+
+    # Half of the uploads make two long outings, with a gap between them. The rest are scattered.
+    def linked(i):
+        return upload(members[i // UPLOADS_EACH], 2 * (i + (i >= CHAIN)))
+
+    def scattered(i):
+        north, east = 50 + i % 89 / 11, -5 + i % 97 / 17
+        return upload(members[5 + i // UPLOADS_EACH], -10 - i, north, east)
+
+    chain = timed("50,000 uploads in two outings", lambda: fill(2 * CHAIN, linked))
+    timed("50,000 scattered uploads", lambda: fill(5 * UPLOADS_EACH, scattered))
+    upload(members[0], 0, status=403)
+
+    def precision(id):
+        return call(bo, "GET", f"/uploads/{id}")["location"]["precision"]
+
+    all_year = {"seasons": [{"from": "01-01", "to": "12-31"}]}
+    call(boss, "PUT", "/sensitive-species/Osprey", all_year)
+    timed("reidentify", lambda: call(boss, "PATCH", f"/uploads/{chain[0]}", {"species": "Osprey"}, 204))
+    assert precision(chain[CHAIN - 1]) == "square" and precision(chain[-1]) == "exact"
+    timed("join the two outings", lambda: upload(bo, 2 * CHAIN))
+    assert timed("show an upload in that outing", lambda: precision(chain[-1])) == "square"
+    timed("list every upload's species", lambda: call(boss, "PUT", "/sensitive-species/Robin", all_year))
+
+    near = "near_latitude=54&near_longitude=-2"
+    world = "south=-90&west=-180&north=90&east=180"
+    for query in ["limit=200", "south=0&west=0&north=1&east=1", near, f"{near}&{world}&species=Dodo"]:
+        timed(f"search {query}", lambda: call(bo, "GET", f"/uploads?{query}"))
+
+    call(boss, "DELETE", "/sensitive-species/Robin", status=204)
+    call(boss, "PATCH", f"/uploads/{chain[0]}", {"species": "Robin"}, 204)
+    timed("reassess that outing", lambda: call(boss, "POST", f"/uploads/{chain[0]}/outing/reassessment"))
+    assert precision(chain[-1]) == "exact"
+
+    def leave():
+        call(members[0], "DELETE", "/me", {"password": PASSWORD}, 204)
+        for _ in range(600):
+            time.sleep(0.1)
+            if call(bo, "GET", f"/uploads?uploader={uploader}")["uploads"] == []:
+                return
+        raise AssertionError("a member's uploads outlasted them")
+
+    uploader = call(bo, "GET", f"/uploads/{chain[0]}")["uploader"]
+    timed("a member with 10,000 uploads leaves", leave)
+    with open(f"/proc/{server.pid}/status") as status:
+        print(next(line for line in status if line.startswith("VmHWM")), end="")
+
+
+with tempfile.TemporaryDirectory() as folder:
+    settings = {"PORT": str(PORT), "DATA": folder, "ADMIN_NAME": "boss", "ADMIN_PASSWORD": PASSWORD}
+    server = subprocess.Popen(
+        [sys.argv[1]], env=os.environ | settings, stdout=subprocess.PIPE, stderr=subprocess.DEVNULL
+    )
+    try:
+        server.stdout.readline()
+        check(server)
+    finally:
+        server.kill()
+        server.wait()
