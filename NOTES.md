@@ -4,12 +4,15 @@
 - **How close is "close", and whose uploads are linked?** Anyone's, since a companion's photo gives
   a nest away as well as the finder's does. Closeness goes by coarse squares and not by metres.
   Otherwise someone with two accounts could post decoys, see which get blurred, and home in on the
-  nest. The price is that an outing reaches 10 to 20 km, and more along a chain of uploads.
+  nest. The price is that an outing reaches into the neighbouring squares, and further along a chain.
 - **Does "the strictest protection" mean that there are grades?** The spec names one coarse square,
   so an outing is either open or protected, and one sensitive bird protects all of it.
 - **When does protection end?** The spec doesn't say. Here only a moderator can end it. Deleting or
   reidentifying the rare bird doesn't, since those who saw it listed could then read its location
   off the rest of the outing.
+- **Is there a list of all species?** The spec has none, so a species is free text. "Hen Harrier
+  (female)", a misspelling or a Latin name isn't protected by a listing of "Hen Harrier" until
+  someone reidentifies it or lists that name too.
 
 ## Rules that must always hold
 1. Other members never learn where a protected upload was made more finely than its coarse square:
@@ -21,3 +24,25 @@
 5. Only a moderator can end an outing's protection.
 6. Only its uploader or a moderator can change or delete an upload.
 7. An upload that was accepted isn't lost, even in a crash, and a retry doesn't save it twice.
+
+## Other rules
+- Two uploads are close if their squares are the same or touch, and their hours in UTC differ by at
+  most two. So two hours apart is always close enough, and three hours never is.
+- Squares get narrower toward the poles: 6.5 km wide at 54°, and 2 km at 80°.
+- A season goes by when the bird was seen, so its outing stays protected after the season ends. It
+  includes both of its days, in any time zone, and may run over the new year.
+- Names are matched by their letters and digits, ignoring case.
+- An outing remembers every species that was reported in it, by square and hour but not by member.
+  That outlasts a deletion, a reidentification and a member's leaving, until a moderator reassesses
+  the outing. A listing that's added later applies to those reports too.
+- Removing a listing, or narrowing its seasons, at once opens the outings that only it protected.
+- A protected upload's species, time and uploader are shown to every member. Nothing is shown to
+  someone who isn't signed in, but anyone may join.
+- A blurred upload is found by any area that overlaps its square, and its distance is to the
+  square's centre. Uploads at the same distance come oldest first.
+- An upload's file, time and place can't be edited: delete it and upload again. A confirmation is
+  for one file, lasts through a reidentification, and doesn't reveal the stated point.
+- Coordinates are rounded to six places. A sighting can't be before 1800, or over a day ahead.
+- A file may be of any type, from 1 byte to 100 MB. A member may keep 10,000 uploads and 10 GB, and
+  make 50,000 uploads and reidentifications in all. That last limit doesn't count a moderator's, or
+  a reidentification as a sensitive bird.
