@@ -164,6 +164,22 @@ pub fn Outings.has_report(self, cell: Cell, key: species.Key) -> Bool {
   @cells.has(cell) and @reports.has((cell, key))
 }
 
+// The cells that have lost a report since `before`, or have been removed.
+pub fn Outings.cells_that_forgot(self, before: Outings) -> List<Cell> {
+  var found = Set<Cell>()
+  _ = @cells.all_changes(before.cells, (cell, _, now) => {
+    if now is none { found.add(cell) }
+    true
+  })
+
+  _ = @reports.all_changes(before.reports, ((cell, _), _, now) => {
+    if now is none { found.add(cell) }
+    true
+  })
+
+  found.keys()
+}
+
 pub fn Outings.has_all_of(self, before: Outings) -> Bool {
   @cells.all_changes(before.cells, (_, _, now) => now is not none)
     and @reports.all_changes(before.reports, (_, _, now) => now is not none)

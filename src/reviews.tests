@@ -37,3 +37,15 @@ test "reassessing splits an outing where a link was deleted, and leaves other ou
     expect precision(bo, beside) == "square" and precision(bo, other_robin) == "square"
   })
 }
+
+test "reassessing keeps a sensitive bird, wherever it comes among its cell's uploads" {
+  with_forum((mo, ann, bo) => {
+    harrier_at = each(0..3)
+    ids = List.filled_by(3, i => post(ann, if i == harrier_at { "Hen Harrier" } else { "Robin" }))
+    next_door = post(ann, "Wren", "54.25,-2.55")
+
+    reply = mo.post("/uploads/{next_door}/outing/reassessment", "")
+    expect reply.body == `{"protected_for":["Hen Harrier"]}`
+    for id in ids + [next_door] { expect precision(bo, id) == "square" }
+  })
+}

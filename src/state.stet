@@ -41,6 +41,10 @@ pub fn State.save_upload(edit self, id: Str, take upload: Upload) {
   @uploads.put(id, upload)
 }
 
+fn State.is_reported(self, upload: Upload) -> Bool {
+  @outings.has_report(upload.cell(), species.key_of(upload.species))
+}
+
 // Fails with 404 if there's no such upload.
 pub fn State.outing_of(self, upload_id: Str) -> OutingId {
   @outings.outing_at(error.found(@uploads.get(upload_id)).cell())
@@ -95,15 +99,19 @@ pub State is saved_state.Stored {
 
     tx.guard_rule("only a moderator confirms a file, in their own name", truly_confirmed)
 
-    all_reported = uploads.all_changes(before.uploads, (_, _, now) => {
-      upload = now else return true
-      outings.has_report(upload.cell(), species.key_of(upload.species))
-    })
-
-    tx.guard_rule("an outing knows of each of its birds", all_reported)
-
     forgets_nothing = outings.has_all_of(before.outings)
     tx.guard_rule("only a moderator makes an outing forget", by_moderator or forgets_nothing)
+
+    // This can be broken by saving an upload, or by removing a report.
+    all_reported = uploads.all_changes(before.uploads, (_, _, now) => {
+      after.is_reported(now else return true)
+    })
+
+    still_reported = outings.cells_that_forgot(before.outings).all(cell => {
+      uploads.all_with_key(it => it.cell, cell).all(row => after.is_reported(row.value()))
+    })
+
+    tx.guard_rule("an outing knows of each of its birds", all_reported and still_reported)
 
     if not tx.skips_proof {
       proved require if before.outings.is_linked() { outings.is_linked() }

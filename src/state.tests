@@ -62,7 +62,26 @@ test "an outing knows of each of its birds" {
   expect broken == "an outing knows of each of its birds"
 }
 
+test "not even a moderator makes an outing forget a bird that's still there" {
+  broken = broken_rule("mo", state => {
+    for cell in state.outings.forget(state.outing_of("a")) {
+      if each(true, false) { state.outings.report(cell, species.key_of("Wren")) }
+    }
+  })
+
+  expect broken == "an outing knows of each of its birds"
+  expect broken_rule("mo", state => state.reassess(state.outing_of("a"))) is none
+}
+
+fn delete_and_reassess(edit state: State) {
+  outing = state.outing_of("a") catch _ { panic("Ann has that upload") }
+  state.uploads.remove("a")
+  state.reassess(outing)
+}
+
 test "only a moderator makes an outing forget" {
+  expect broken_rule("mo", delete_and_reassess) is none
+  expect broken_rule("ann", delete_and_reassess) == "only a moderator makes an outing forget"
   expect broken_rule("ann", state => { state.outings = Outings() })
     == "only a moderator makes an outing forget"
 }
