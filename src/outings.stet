@@ -185,6 +185,17 @@ pub fn Outings.has_all_of(self, before: Outings) -> Bool {
     and @reports.all_changes(before.reports, (_, _, now) => now is not none)
 }
 
+// Whether each outing that a cell has left since `before` has moved whole, to one other outing.
+pub fn Outings.splits_none_of(self, before: Outings) -> Bool {
+  var moves = Set<(OutingId, OutingId)>()
+  _ = @cells.all_changes(before.cells, (_, was, now) => {
+    if was is some(from) and now is some(to) { moves.add((from, to)) }
+    true
+  })
+
+  moves.all(((from, to)) => before.cells_of(from).all(cell => @cells.get(cell) == to))
+}
+
 // Adds a cell, and joins all the outings that are close to it into one.
 fn Outings.link(edit self, cell: Cell) {
   claim @cells.row(cell) is not none and identical(@reports, (old self).reports)

@@ -1,3 +1,6 @@
+import server/saved_state
+import ./state { moderator_role, State }
+
 fn cell(row: geo.Row, column: geo.Column, hour: Hour) -> Cell {
   Cell { square: Square { row, column }, hour }
 }
@@ -54,4 +57,29 @@ test "outings are just the chains of close cells, in whatever order they come" (
       expect (outings.outing_at(a.cell()) == outings.outing_at(b.cell())) == chain.has(b)
     }
   }
+}
+
+// Returns the rule of `State.rules` that's broken by moving cells to other outings, if any. Cells 0
+// and 1 begin in one outing, and cells 5 and 9 in one each. A move names a cell, and then a cell
+// whose outing it goes to. This is here because no other module can move a cell.
+fn rule_broken_by(moves: [(geo.Row, geo.Row)], role: Int = 0) -> Text? {
+  before = State { outings: linked([cell(0, 0, 0), cell(1, 0, 0), cell(5, 0, 0), cell(9, 0, 0)]) }
+  var after = copy before, tx = saved_state.fake_tx("ann", Moment.epoch(), role)
+  for (from, to) in moves {
+    after.outings.cells.put(cell(from, 0, 0), before.outings.outing_at(cell(to, 0, 0)))
+  }
+
+  saved_state.run_rules(before, after, edit tx)
+  tx.broken_rule.map(broken => "{broken.text()}")
+}
+
+test "a member's change may join outings, and only a moderator's may split one" {
+  expect rule_broken_by([(0, 5), (1, 5), (9, 5)]) is none
+  expect rule_broken_by([(5, 0)]) is none
+
+  rule = "only a moderator splits an outing"
+  expect rule_broken_by([(each(0, 1), 5)]) == rule
+  expect rule_broken_by([(0, 5), (1, 9)]) == rule
+  expect rule_broken_by([(0, 5), (5, 0)]) == rule
+  expect rule_broken_by([(0, 5)], moderator_role) is none
 }

@@ -102,6 +102,10 @@ pub State is saved_state.Stored {
     forgets_nothing = outings.has_all_of(before.outings)
     tx.guard_rule("only a moderator makes an outing forget", by_moderator or forgets_nothing)
 
+    // A cell that left its outing would leave its protection behind.
+    splits_nothing = by_moderator or outings.splits_none_of(before.outings)
+    tx.guard_rule("only a moderator splits an outing", splits_nothing)
+
     // This can be broken by saving an upload, or by removing a report.
     all_reported = uploads.all_changes(before.uploads, (_, _, now) => {
       after.is_reported(now else return true)
