@@ -3,6 +3,7 @@
 import error
 import server/attachments
 import server/http
+import server/saved_state { Tx }
 import server/store
 import ./geo { Location, Point, Square }
 import ./hours { SeenAt }
@@ -104,16 +105,25 @@ pub fn Viewer.attachment_of(edit self, upload: Upload) -> Attachment? {
   if @is_hidden(upload) and upload.confirmed_by is none { none } else { upload.attachment }
 }
 
-// Returns the upload, if the caller may change or delete it.
-pub fn upload_to_change(state: State, caller: http.SignedIn<Text>, id: Str) -> Upload {
-  claim if succeeds {
-    caller.role >= moderator_role or caller.id == result.uploader
-  }
+// Returns the upload, if the change is for someone who may edit or delete it.
+pub fn upload_to_change(state: State, tx: Tx, id: Str) -> Upload {
+  claim succeeds
+    == (state.uploads.row(id) is some(stored)
+      and (tx.role >= moderator_role or tx.user_id == stored.uploader))
+  claim if succeeds { state.uploads.row(id) == result }
 
   upload = error.found(state.uploads.get(id))
-  if not viewer_for(state, caller).is_trusted_with(upload) {
+  if tx.role < moderator_role and tx.user_id != upload.uploader {
     fail error.forbidden("only its uploader or a moderator can change an upload")
   }
 
   upload
+}
+
+// A staff route has already turned members away, but `State.rules` goes by the change's own role.
+// So begin the change with this, and the rules can be proved of it.
+pub fn check_moderator(tx: Tx) {
+  claim succeeds == (tx.role >= moderator_role)
+
+  if tx.role < moderator_role { fail error.forbidden() }
 }

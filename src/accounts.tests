@@ -1,5 +1,6 @@
+import tasks
 import server/scenarios { day, wait }
-import ./forum { admin, list_species, moderator, sign_up, with_server }
+import ./forum { admin, list_species, moderator, post, sign_up, with_forum, with_server }
 
 with scenarios
 
@@ -23,5 +24,23 @@ test "only an admin appoints and dismisses moderators" {
 
     expect boss.delete("/moderators/mo").status() == 204
     expect list_species(mo, "Osprey").status() == 403
+  })
+}
+
+test "what a moderator does while being dismissed is either done or refused" {
+  with_forum((mo, ann, bo) => {
+    (boss, harrier, robin) = (admin(), post(ann, "Hen Harrier"), post(ann, "Robin"))
+    (_, confirmed, deleted) = simulate(
+      only: [],
+      () => tasks.all(
+        () => boss.delete("/moderators/mo"),
+        () => mo.put("/uploads/{harrier}/confirmation", ""),
+        () => mo.delete("/uploads/{robin}"),
+      ),
+    )
+
+    expect (confirmed.status(), bo.get("/uploads/{harrier}/file").status()) is (204, 200)
+      | (403, 403)
+    expect (deleted.status(), bo.get("/uploads/{robin}").status()) is (204, 404) | (403, 200)
   })
 }

@@ -36,6 +36,7 @@ fn withdraw(caller: Staff<Text>, request: Request, id: Str) -> Response {
 
 fn set_confirmed(caller: Staff<Text>, request: Request, id: Str, is_confirmed: Bool) -> Response {
   database.write(request, caller, (state, tx) => {
+    access.check_moderator(tx)
     var upload = error.found(state.uploads.get(id))
     upload.confirmed_by = if is_confirmed { tx.user_id } else { none }
     state.uploads.put(id, upload)

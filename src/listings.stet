@@ -3,6 +3,7 @@ import error
 import json { Json }
 import server/http { Request, Response, SignedIn, Staff }
 import server/verbs { Verbs }
+import ./access
 import ./species { Listing, Seasons }
 import ./state { database }
 
@@ -31,7 +32,8 @@ fn list(_: SignedIn<Text>, request: Request, wanted: Wanted) -> ListingPage {
 
 fn put(caller: Staff<Text>, request: Request, name: species.Name, new: NewListing) -> Response {
   listing = Listing { name, seasons: new.seasons }
-  database.write(request, caller, (state, _) => {
+  database.write(request, caller, (state, tx) => {
+    access.check_moderator(tx)
     state.listings.put(species.key_of(name), listing)
     http.json_of(200, view_of(listing))
   })
@@ -39,7 +41,8 @@ fn put(caller: Staff<Text>, request: Request, name: species.Name, new: NewListin
 
 fn delete(caller: Staff<Text>, request: Request, name: species.Name) -> Response {
   key = species.key_of(name)
-  database.write(request, caller, (state, _) => {
+  database.write(request, caller, (state, tx) => {
+    access.check_moderator(tx)
     if not state.listings.has(key) { fail error.not_found() }
     state.listings.remove(key)
     http.empty(204)

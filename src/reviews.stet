@@ -3,6 +3,7 @@
 import json { Json }
 import server/http { Request, Response, Staff }
 import server/verbs { Verbs }
+import ./access
 import ./outings { OutingId }
 import ./state { database, State }
 
@@ -27,7 +28,8 @@ fn show(_: Staff<Text>, request: Request, id: Str) -> OutingView {
 }
 
 fn reassess(caller: Staff<Text>, request: Request, id: Str) -> Response {
-  database.write(request, caller, (state, _) => {
+  database.write(request, caller, (state, tx) => {
+    access.check_moderator(tx)
     state.reassess(state.outing_of(id))
     http.json_of(200, view_of(state, state.outing_of(id)))
   })

@@ -78,10 +78,14 @@ pub State is saved_state.Stored {
     by_moderator = tx.role >= moderator_role
 
     listings_are_fixed = listings.all_changes(before.listings, (_, _, _) => false)
-    tx.guard_rule("only a moderator changes the listings", by_moderator or listings_are_fixed)
+    kept_listings =
+      tx.keeps_rule("only a moderator changes the listings", by_moderator or listings_are_fixed)
+    proved require kept_listings
 
     only_own = uploads.all_old_rows(before.uploads, upload => upload.uploader == tx.user_id)
-    tx.guard_rule("only its uploader or a moderator changes an upload", by_moderator or only_own)
+    kept_only_own =
+      tx.keeps_rule("only its uploader or a moderator changes an upload", by_moderator or only_own)
+    proved require kept_only_own
 
     true_to_origin = uploads.all_changes(before.uploads, (_, was, now) => match (was, now) {
       (none, some(new)) => new.uploader == tx.user_id
@@ -89,7 +93,9 @@ pub State is saved_state.Stored {
       (_, none) => true
     })
 
-    tx.guard_rule("an upload keeps its true uploader, time, point and file", true_to_origin)
+    kept_true_to_origin =
+      tx.keeps_rule("an upload keeps its true uploader, time, point and file", true_to_origin)
+    proved require kept_true_to_origin
 
     truly_confirmed = uploads.all_changes(before.uploads, (_, was, now) => {
       upload = now else return true
@@ -97,7 +103,9 @@ pub State is saved_state.Stored {
         or (by_moderator and (upload.confirmed_by is none or upload.confirmed_by == tx.user_id))
     })
 
-    tx.guard_rule("only a moderator confirms a file, in their own name", truly_confirmed)
+    kept_truly_confirmed =
+      tx.keeps_rule("only a moderator confirms a file, in their own name", truly_confirmed)
+    proved require kept_truly_confirmed
 
     forgets_nothing = outings.has_all_of(before.outings)
     tx.guard_rule("only a moderator makes an outing forget", by_moderator or forgets_nothing)

@@ -57,6 +57,7 @@ fn create(caller: SignedIn<Text>, edit out: http.Stream, request: Request, new: 
       error.check(file.blob.size > 0, "send the file as the request's body")
       quotas.count_report(edit state, tx)
       id = tx.new_id()
+      if state.uploads.has(id) { panic("a new id is never in use") }
       upload = Upload(tx.user_id, new.species, new.seen_at, point, Attachment { file, media_type })
       state.save_upload(id, upload)
       http.json_of(201, NewUpload { id })
@@ -75,7 +76,7 @@ data Identification is Json { species: species.Name }
 
 fn reidentify(caller: SignedIn<Text>, request: Request, id: Str, new: Identification) -> Response {
   database.write(request, caller, (state, tx) => {
-    var upload = access.upload_to_change(state, caller, id)
+    var upload = access.upload_to_change(state, tx, id)
     upload.species = new.species
 
     // Neither a quota nor a server that's nearly full may stop a nest from being protected.
@@ -91,8 +92,8 @@ fn reidentify(caller: SignedIn<Text>, request: Request, id: Str, new: Identifica
 }
 
 fn delete(caller: SignedIn<Text>, request: Request, id: Str) -> Response {
-  database.write(request, caller, (state, _) => {
-    _ = access.upload_to_change(state, caller, id)
+  database.write(request, caller, (state, tx) => {
+    _ = access.upload_to_change(state, tx, id)
     state.uploads.remove(id)
     http.empty(204)
   })
