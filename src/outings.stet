@@ -47,8 +47,29 @@ pub Outings is store.Tables
 
 pub fn Outings.new() -> Outings { Outings {} }
 
+pub spec fn Outings.is_in(self, cell: Cell, outing: OutingId) -> Bool { @cells.row(cell) == outing }
+
+pub spec fn Outings.was_reported(self, cell: Cell, key: species.Key) -> Bool {
+  @reports.row((cell, key)) is not none
+}
+
+// A report only counts while its cell is in an outing.
+pub spec fn Outings.knows_of(self, cell: Cell, key: species.Key) -> Bool {
+  @cells.row(cell) is not none and @was_reported(cell, key)
+}
+
 pub spec fn Outings.together(self, a: Cell, b: Cell) -> Bool {
   @cells.row(a) is not none and @cells.row(a) == @cells.row(b)
+}
+
+// Whether no report has been lost since `before`, and no outing has been split.
+pub spec fn Outings.has_grown_from(self, before: Outings) -> Bool {
+  (every cell: Cell, key: species.Key {
+    if before.was_reported(cell, key) { @was_reported(cell, key) }
+  })
+    and every a: Cell, b: Cell {
+      if before.together(a, b) { @together(a, b) }
+    }
 }
 
 // Whether any two cells that are close are in the same outing.
@@ -128,10 +149,30 @@ pub fn Outings.is_protected(self, listings: Listings, outing: OutingId) -> Bool 
 
 // Removes the outing and its reports, and returns the cells that it had.
 pub fn Outings.forget(edit self, outing: OutingId) -> List<Cell> {
+  claim every cell: Cell { result.has(cell) == (old self).is_in(cell, outing) }
+  claim every cell: Cell {
+    @cells.row(cell) == if result.has(cell) { none } else { (old self).cells.row(cell) }
+  }
+
+  claim every cell: Cell, key: species.Key {
+    @reports.row((cell, key))
+      == if result.has(cell) { none } else { (old self).reports.row((cell, key)) }
+  }
+
   claim if (old self).is_linked() { @is_linked() }
 
   forgotten = @cells_of(outing)
-  for cell in forgotten {
+  for done, cell in forgotten {
+    invariant every other: Cell {
+      @cells.row(other)
+        == if forgotten[..done].has(other) { none } else { (old self).cells.row(other) }
+    }
+
+    invariant every other: Cell, key: species.Key {
+      @reports.row((other, key))
+        == if forgotten[..done].has(other) { none } else { (old self).reports.row((other, key)) }
+    }
+
     @cells.remove(cell)
     _ = @reports.remove_range(:under(cell))
   }
@@ -142,6 +183,12 @@ pub fn Outings.forget(edit self, outing: OutingId) -> List<Cell> {
 // Records that this species was reported in this cell.
 pub fn Outings.report(edit self, cell: Cell, key: species.Key) {
   claim @has_report(cell, key)
+  claim every other: Cell, other_key: species.Key {
+    @was_reported(other, other_key)
+      == ((old self).was_reported(other, other_key) or (other == cell and other_key == key))
+  }
+
+  claim @has_grown_from(old self)
   claim if (old self).is_linked() { @is_linked() }
 
   // No report ends a protection.
@@ -161,6 +208,8 @@ pub fn Outings.report(edit self, cell: Cell, key: species.Key) {
 }
 
 pub fn Outings.has_report(self, cell: Cell, key: species.Key) -> Bool {
+  claim result == @knows_of(cell, key)
+
   @cells.has(cell) and @reports.has((cell, key))
 }
 

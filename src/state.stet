@@ -36,7 +36,18 @@ pub State is store.Tables
 
 pub const database = saved_state.Database<State>.new()
 
+// Whether every stored upload's species is among its outing's reports.
+pub spec fn State.knows_every_bird(self) -> Bool {
+  every id: Text {
+    if @uploads.row(id) is some(upload) and species.key_of(upload.species) returns key {
+      @outings.knows_of(upload.cell(), key)
+    }
+  }
+}
+
 pub fn State.save_upload(edit self, id: Str, take upload: Upload) {
+  claim if (old self).knows_every_bird() { @knows_every_bird() }
+
   @outings.report(upload.cell(), species.key_of(upload.species))
   @uploads.put(id, upload)
 }
@@ -53,10 +64,78 @@ pub fn State.outing_of(self, upload_id: Str) -> OutingId {
 // Builds the outing again from the uploads that it has now, so that it forgets those that were
 // deleted and what the others used to be identified as.
 pub fn State.reassess(edit self, outing: OutingId) {
-  for cell in @outings.forget(outing) {
-    for upload in @uploads.all_with_key(it => it.cell, cell).values() {
-      @outings.report(cell, species.key_of(upload.species))
+  claim if (old self).knows_every_bird() { @knows_every_bird() }
+
+  // It's left with just the birds that are there now, and other outings keep their reports.
+  claim every cell: Cell, key: species.Key {
+    @outings.was_reported(cell, key)
+      == if (old self).outings.is_in(cell, outing) {
+        @has_upload_of(cell, key)
+      } else {
+        (old self).outings.was_reported(cell, key)
+      }
+  }
+
+  // No other outing loses its protection.
+  claim every cell: Cell {
+    if (old self).outings.protects(@listings, cell) and not (old self).outings.is_in(cell, outing) {
+      @outings.protects(@listings, cell)
     }
+  }
+
+  cells = @outings.forget(outing)
+  spec rest = @outings
+  for done, cell in cells {
+    invariant @outings.has_grown_from(rest)
+    invariant every other: Cell, key: species.Key {
+      @outings.was_reported(other, key)
+        == (rest.was_reported(other, key)
+          or (cells[..done].has(other) and @has_upload_of(other, key)))
+    }
+
+    invariant every other: Cell, key: species.Key {
+      if cells[..done].has(other) and @has_upload_of(other, key) { @outings.knows_of(other, key) }
+    }
+
+    @report_uploads_in(cell)
+  }
+}
+
+spec fn State.has_upload_of(self, cell: Cell, key: species.Key) -> Bool {
+  any id: Text {
+    @uploads.row(id) is some(upload)
+      and upload.cell() == cell
+      and species.key_of(upload.species) == key
+  }
+}
+
+fn State.report_uploads_in(edit self, cell: Cell) {
+  claim @outings.has_grown_from((old self).outings)
+  claim every key: species.Key {
+    if @has_upload_of(cell, key) { @outings.knows_of(cell, key) }
+  }
+
+  claim every other: Cell, key: species.Key {
+    @outings.was_reported(other, key)
+      == ((old self).outings.was_reported(other, key)
+        or (other == cell and @has_upload_of(cell, key)))
+  }
+
+  keys = @uploads
+    .all_with_key(it => it.cell, cell)
+    .values()
+    .map(upload => species.key_of(upload.species))
+  prove every key: species.Key { keys.has(key) == @has_upload_of(cell, key) }
+  for done, key in keys {
+    invariant @outings.has_grown_from((old self).outings)
+    invariant every earlier in keys[..done] { @outings.knows_of(cell, earlier) }
+    invariant every other: Cell, other_key: species.Key {
+      @outings.was_reported(other, other_key)
+        == ((old self).outings.was_reported(other, other_key)
+          or (other == cell and keys[..done].has(other_key)))
+    }
+
+    @outings.report(cell, key)
   }
 }
 
@@ -127,8 +206,10 @@ pub State is saved_state.Stored {
 
     if not tx.skips_proof {
       proved require if before.outings.is_linked() { outings.is_linked() }
+      proved require if before.knows_every_bird() { after.knows_every_bird() }
     }
   }
 }
 
 pub proof fn a_new_state_is_linked() { claim State {}.outings.is_linked() }
+pub proof fn a_new_state_knows_every_bird() { claim State {}.knows_every_bird() }
