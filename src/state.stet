@@ -207,6 +207,13 @@ pub State is saved_state.Stored {
     if not tx.skips_proof {
       proved require if before.outings.is_linked() { outings.is_linked() }
       proved require if before.knows_every_bird() { after.knows_every_bird() }
+
+      // Only a moderator ends a protection.
+      proved require if not by_moderator {
+        every cell: Cell {
+          if before.outings.protects(before.listings, cell) { outings.protects(listings, cell) }
+        }
+      }
     }
   }
 }
