@@ -105,6 +105,30 @@ pub fn Viewer.attachment_of(edit self, upload: Upload) -> Attachment? {
   if @is_hidden(upload) and upload.confirmed_by is none { none } else { upload.attachment }
 }
 
+// Whether the two were made within two hours of each other, and within 0.1° each way.
+spec fn Upload.is_beside(self, other: Upload) -> Bool {
+  across = (@point.longitude - other.point.longitude).abs()
+  (@point.latitude - other.point.latitude).abs() <= 100_000
+    and min(across, 360_000_000 - across) <= 100_000
+    and (@seen_at.seconds() - other.seen_at.seconds()).abs() <= 2 * 3600
+}
+
+// While a stored upload is of a sensitive bird, every upload in its outing is protected. So is
+// every upload beside it, which says the same in degrees and seconds, with no word of cells or
+// outings.
+pub proof fn a_sensitive_bird_protects_its_outing(state: State, bird_id: Text, other_id: Text) {
+  require state.knows_every_bird(), state.outings.is_linked()
+
+  claim if state.uploads.row(bird_id) is some(bird)
+      and state.uploads.row(other_id) is some(other)
+      and species.key_of(bird.species) returns key
+      and species.key_of(other.species) returns _
+      and species.is_sensitive(state.listings, key, hours.hour_of(bird.seen_at))
+      and (state.outings.together(bird.cell(), other.cell()) or bird.is_beside(other)) {
+    state.outings.protects(state.listings, other.cell())
+  }
+}
+
 // Returns the upload, if the change is for someone who may edit or delete it.
 pub fn upload_to_change(state: State, tx: Tx, id: Str) -> Upload {
   claim succeeds
