@@ -72,3 +72,14 @@ pub fn with_forum(scene: fn(TestClient, TestClient, TestClient)) {
 pub fn identify(client: TestClient, id: Str, species: Str) -> Reply {
   client.patch("/uploads/{id}", json.object().put("species", species).finish())
 }
+
+// Follows the pages of a search to its end, two uploads at a time, and returns their ids.
+pub fn found(client: TestClient, query: Str) -> List<Text> {
+  var ids = List<Text>(), cursor = ""
+  loop {
+    reply = client.get("/uploads?limit=2&{query}&cursor={cursor.percent_encode()}")
+    for i in 0..reply.int_at("uploads.size") { ids.push(reply.text_at("uploads.{i}.id")) }
+    if not reply.body.contains("\"next\"") { return ids }
+    cursor = reply.text_at("next")
+  }
+}

@@ -1,19 +1,8 @@
 import random
-import server/scenarios { TestClient }
-import ./forum { post, with_forum }
+import server/scenarios
+import ./forum { found, post, with_forum }
 
 with scenarios
-
-// Follows the pages of a search to its end, two uploads at a time, and returns their ids.
-fn found(client: TestClient, query: Str) -> List<Text> {
-  var ids = List<Text>(), cursor = ""
-  loop {
-    reply = client.get("/uploads?limit=2&{query}&cursor={cursor.percent_encode()}")
-    for i in 0..reply.int_at("uploads.size") { ids.push(reply.text_at("uploads.{i}.id")) }
-    if not reply.body.contains("\"next\"") { return ids }
-    cursor = reply.text_at("next")
-  }
-}
 
 test "an area search uses only the location that the caller may see" {
   with_forum((mo, ann, bo) => {
