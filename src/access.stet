@@ -47,6 +47,17 @@ pub fn Upload.is_same_sighting(self, other: Upload) -> Bool {
   self == Upload { ..other, species: @species, confirmed_by: @confirmed_by }
 }
 
+// Whether the two are the same apart from where in its square the point is, and from a file that no
+// moderator has confirmed.
+pub spec fn Upload.differs_only_in_secrets(self, other: Upload) -> Bool {
+  @uploader == other.uploader
+    and @species == other.species
+    and @seen_at == other.seen_at
+    and @confirmed_by == other.confirmed_by
+    and @point.square() == other.point.square()
+    and (@confirmed_by is none or identical(@attachment, other.attachment))
+}
+
 // A member who's looking at the State. `known` saves working out an outing's protection again for
 // each of its uploads.
 pub type Viewer {

@@ -4,8 +4,8 @@ import error
 import server/attachments
 import server/http { Request, Response, SignedIn, Staff }
 import server/verbs { Verbs }
-import ./access
-import ./state { database }
+import ./access { Attachment }
+import ./state { database, State }
 
 pub fn add_routes(edit router: http.Router<Text>) {
   router.stream("GET /uploads/:id/file", download)
@@ -14,16 +14,18 @@ pub fn add_routes(edit router: http.Router<Text>) {
 }
 
 fn download(caller: SignedIn<Text>, edit out: http.Stream, request: Request, id: Str) {
-  attachment = database.read(request, state => {
-    var viewer = access.viewer_for(state, caller)
-    viewer.attachment_of(error.found(state.uploads.get(id))) else fail error.forbidden(
-      "a moderator has yet to confirm that this file has no location in it",
-      code: "unconfirmed",
-    )
-  })
-
+  attachment = database.read(request, state => attachment_for(state, caller, id))
   folder = database.upload_folder()
   attachments.send(request, folder, attachment.file, attachment.media_type, id, edit out)
+}
+
+// privacy.stet's proof is about this, so put any new logic here and not in the handler.
+pub fn attachment_for(state: State, caller: SignedIn<Text>, id: Str) -> Attachment {
+  var viewer = access.viewer_for(state, caller)
+  viewer.attachment_of(error.found(state.uploads.get(id))) else fail error.forbidden(
+    "a moderator has yet to confirm that this file has no location in it",
+    code: "unconfirmed",
+  )
 }
 
 fn confirm(caller: Staff<Text>, request: Request, id: Str) -> Response {

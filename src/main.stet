@@ -11,6 +11,7 @@ import server/saved_state
 import ./accounts
 import ./downloads
 import ./listings
+import ./privacy
 import ./quotas
 import ./reviews
 import ./search

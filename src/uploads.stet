@@ -10,7 +10,7 @@ import ./geo { DegreesEast, DegreesNorth, Point }
 import ./hours { SeenAt }
 import ./quotas { max_file_bytes }
 import ./species
-import ./state { database }
+import ./state { database, State }
 import ./views { UploadView }
 
 pub fn add_routes(edit router: http.Router<Text>) {
@@ -66,10 +66,13 @@ fn create(caller: SignedIn<Text>, edit out: http.Stream, request: Request, new: 
 }
 
 fn show(caller: SignedIn<Text>, request: Request, id: Str) -> UploadView {
-  database.read(request, state => {
-    var viewer = access.viewer_for(state, caller)
-    views.view_of(edit viewer, id, error.found(state.uploads.get(id)))
-  })
+  database.read(request, state => view_for(state, caller, id))
+}
+
+// privacy.stet's proof is about this, so put any new logic here and not in the handler.
+pub fn view_for(state: State, caller: SignedIn<Text>, id: Str) -> UploadView {
+  var viewer = access.viewer_for(state, caller)
+  views.view_of(edit viewer, id, error.found(state.uploads.get(id)))
 }
 
 data Identification is Json { species: species.Name }

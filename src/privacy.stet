@@ -1,0 +1,63 @@
+// Proves that what a member is sent doesn't depend on where in its square a protected upload was
+// made, or on what's in its file before that's confirmed. Each proof makes one request in two
+// worlds that differ only in those secrets. Nothing calls this code.
+import error
+import server/http { SignedIn }
+import ./access { Upload }
+import ./downloads
+import ./state { moderator_role, State }
+import ./uploads
+
+// This doesn't ask a Viewer, or a mistake there would change the rule along with the code.
+spec fn may_differ(state: State, caller: SignedIn<Text>, one: Upload, other: Upload) -> Bool {
+  caller.role < moderator_role
+    and caller.id != one.uploader
+    and state.outings.protects(state.listings, one.cell())
+    and one.differs_only_in_secrets(other)
+}
+
+// Whether the worlds are the same, apart from any number of secrets that the caller may not know.
+pub spec fn are_alike(a: State, b: State, caller: SignedIn<Text>) -> Bool {
+  identical(a.listings, b.listings) and identical(a.outings, b.outings) and every id: Text {
+    match (a.uploads.row(id), b.uploads.row(id)) {
+      (none, none) => true
+      (some(one), some(other)) => identical(one, other) or may_differ(a, caller, one, other)
+      else => false
+    }
+  }
+}
+
+// A refusal could give a secret away too, so it's compared as well.
+type Outcome<T> = replied(T) | refused(error.Error)
+
+fn outcome<T>(reply: fn() -> T fails error.Error) -> Outcome<T> {
+  :replied(reply() catch refusal { return :refused(refusal) })
+}
+
+pub fn secrets_change_no_view(
+  a: State,
+  b: State,
+  caller: SignedIn<Text>,
+  id: Text,
+) -> ProofOnly<Bool> fails nothing {
+  proved require are_alike(a, b, caller)
+  claim result
+
+  in_a = outcome(() => uploads.view_for(a, caller, id))
+  in_b = outcome(() => uploads.view_for(b, caller, id))
+  proof_only(identical(in_a, in_b))
+}
+
+pub fn secrets_change_no_download(
+  a: State,
+  b: State,
+  caller: SignedIn<Text>,
+  id: Text,
+) -> ProofOnly<Bool> fails nothing {
+  proved require are_alike(a, b, caller)
+  claim result
+
+  in_a = outcome(() => downloads.attachment_for(a, caller, id))
+  in_b = outcome(() => downloads.attachment_for(b, caller, id))
+  proof_only(identical(in_a, in_b))
+}
