@@ -70,11 +70,20 @@ pub type Viewer {
     answer == @state.outings.has_sensitive_bird(@state.listings, outing)
   }
 
+pub spec fn Viewer.sees_as_protected(self, upload: Upload) -> Bool {
+  @state.outings.protects(@state.listings, upload.cell())
+}
+
 // Whether this is another member's upload, in an outing that has a sensitive bird.
 spec fn Viewer.must_not_locate(self, upload: Upload) -> Bool {
   not @is_moderator
     and @id != upload.uploader
     and @state.outings.protects(@state.listings, upload.cell())
+}
+
+// As much of the upload's location as this viewer may know.
+pub spec fn Viewer.visible_location(self, upload: Upload) -> Location {
+  if @must_not_locate(upload) { :square(upload.point.square()) } else { :exact(upload.point) }
 }
 
 pub fn viewer_for(state: State, caller: http.SignedIn<Text>) -> Viewer {
@@ -104,6 +113,8 @@ pub fn Viewer.location_of(edit self, upload: Upload) -> Location {
     :square(square) => (old self).must_not_locate(upload) and geo.is_inside(upload.point, square)
     :exact(point) => not (old self).must_not_locate(upload) and point == upload.point
   }
+
+  claim result == (old self).visible_location(upload)
 
   if @is_hidden(upload) { :square(upload.point.square()) } else { :exact(upload.point) }
 }

@@ -153,12 +153,43 @@ pub fn Point.metres_to(self, location: Location) -> Int {
 
 // Every row of squares, nearest first, each with a distance that nothing in it is nearer than.
 pub fn Point.rows_by_distance(self) -> List<(Row, Int)> {
+  claim every row: Row {
+    any pair in result { pair.0 == row }
+  }
+
+  claim every i in 0..result.size {
+    every j in 0..i { result[j].0 != result[i].0 and result[j].1 <= result[i].1 }
+  }
+
   var rows = List<(Row, Int)>()
   for row in -900..900 {
+    invariant rows.size == row + 900
+    invariant every i in 0..rows.size { rows[i].0 == i - 900 }
+
     gap = max(max(row * square_side - @latitude, @latitude - (row + 1) * square_side), 0)
     rows.push((row, arc_metres(radians(gap)) - 1))  // The spare metre allows for rounding.
   }
 
+  prove every row: Row { rows[row + 900].0 == row }
   rows.sort_by_int(((_, metres)) => metres)
   rows
+}
+
+pub spec fn Location.row(self) -> Row {
+  match self {
+    :exact(point) => point.square().row
+    :square(square) => square.row
+  }
+}
+
+// Whether nothing in a row is nearer than `rows_by_distance` says. That's trigonometry in floats,
+// so geo.tests tests it, and the claims about sorting by distance suppose it.
+pub spec fn Point.has_true_row_bounds(self) -> Bool {
+  if @rows_by_distance() returns rows {
+    every pair in rows {
+      every location: Location {
+        if location.row() == pair.0 and @metres_to(location) returns metres { pair.1 <= metres }
+      }
+    }
+  }
 }

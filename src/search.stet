@@ -7,6 +7,7 @@ import server/verbs { Verbs }
 import ./access { Upload, Viewer }
 import ./geo { Area, DegreesEast, DegreesNorth, Point }
 import ./outings { OutingId }
+import ./ranks { Rank }
 import ./species
 import ./state { database, State }
 import ./views { UploadView }
@@ -59,7 +60,21 @@ fn Wanted.filter(self, state: State) -> Filter {
   }
 }
 
+spec fn Filter.matches(self, state: State, viewer: Viewer, upload: Upload) -> Bool {
+  (if @uploader is some(uploader) { upload.uploader == uploader })
+    and (if @area is some(area) { area.meets(viewer.visible_location(upload)) })
+    and (if @species is some(wanted) and species.key_of(upload.species) returns key {
+      key == wanted
+    })
+    and (if @outing is some(outing) { state.outings.is_in(upload.cell(), outing) })
+    and (if @awaiting_confirmation {
+      upload.confirmed_by is none and viewer.sees_as_protected(upload)
+    })
+}
+
 fn Filter.passes(self, state: State, edit viewer: Viewer, upload: Upload) -> Bool {
+  claim result == @matches(state, old viewer, upload)
+
   if @uploader is some(uploader) and upload.uploader != uploader { return false }
   if @area is some(area) {
     // Trying the square first saves looking up the outings of uploads that are nowhere near.
@@ -96,15 +111,96 @@ fn newest(state: State, edit viewer: Viewer, wanted: Wanted) -> UploadPage {
   UploadPage { uploads: page.items, next: page.next }
 }
 
-// A place in the order of distance. Ties go by id, so the order within a square says nothing.
-data Rank { metres: Int, id: Text }
-Rank is Ordered
+data Nearby { filter: Filter, origin: Point, after: Rank? }
 
-fn Rank.cursor(self) -> Text { "{@metres}.{@id}" }
+// Whether the rank is that of an upload which the search is for, going by what the viewer may know.
+spec fn Nearby.finds(self, state: State, viewer: Viewer, rank: Rank) -> Bool {
+  state.uploads.row(rank.id) is some(upload)
+    and @filter.matches(state, viewer, upload)
+    and @origin.metres_to(viewer.visible_location(upload)) returns _
+    and @origin.metres_to(viewer.visible_location(upload)) == rank.metres
+    and if @after is some(last_sent) { last_sent < rank }
+}
 
-fn Rank.from_cursor(cursor: Str) -> Rank? {
-  (metres, id) = cursor.cut('.')
-  Rank { metres: try metres.to_int(), id: try id }
+spec fn row_of(state: State, rank: Rank) -> geo.Row? {
+  state.uploads.row(rank.id)?.cell().square.row
+}
+
+// The first `count` uploads that the search finds, nearest first.
+fn Nearby.first(self, state: State, edit viewer: Viewer, count: Size) -> List<Rank> {
+  require count > 0
+  claim ranks.is_shortlist(result, count)
+  claim every rank in result { @finds(state, old viewer, rank) }
+  claim if @origin.has_true_row_bounds() {
+    every rank: Rank {
+      if @finds(state, old viewer, rank) { ranks.accounts_for(result, count, rank) }
+    }
+  }
+
+  var best = List<Rank>()
+  rows = @origin.rows_by_distance()
+  for done, (row, least_metres) in rows {
+    invariant ranks.is_shortlist(best, count)
+    invariant every rank in best {
+      @finds(state, old viewer, rank) and any i in 0..done { row_of(state, rank) == rows[i].0 }
+    }
+
+    invariant every rank: Rank {
+      if @finds(state, old viewer, rank) and any i in 0..done { row_of(state, rank) == rows[i].0 } {
+        ranks.accounts_for(best, count, rank)
+      }
+    }
+
+    if best.get(count - 1) is some(worst) and worst.metres < least_metres { break }
+    @offer_row(state, edit viewer, row, edit best, count)
+  }
+
+  best
+}
+
+fn Nearby.offer_row(
+  self,
+  state: State,
+  edit viewer: Viewer,
+  row: geo.Row,
+  edit best: List<Rank>,
+  count: Size,
+) {
+  proved require ranks.is_shortlist(best, count), every rank in best { row_of(state, rank) != row }
+  claim ranks.is_shortlist(best, count)
+  claim every rank in best {
+    (old best).has(rank) or (@finds(state, old viewer, rank) and row_of(state, rank) == row)
+  }
+
+  claim every rank: Rank {
+    if ranks.accounts_for(old best, count, rank)
+        or (@finds(state, old viewer, rank) and row_of(state, rank) == row) {
+      ranks.accounts_for(best, count, rank)
+    }
+  }
+
+  for entry in state.uploads.all_with_key(it => it.row, row) {
+    invariant ranks.is_shortlist(best, count)
+    invariant every rank in best { not _rest.rows_left().has(rank.id) }
+    invariant every rank in best {
+      (old best).has(rank) or (@finds(state, old viewer, rank) and row_of(state, rank) == row)
+    }
+
+    invariant every rank: Rank {
+      if ranks.accounts_for(old best, count, rank)
+          or (@finds(state, old viewer, rank)
+            and row_of(state, rank) == row
+            and not _rest.rows_left().has(rank.id)) {
+        ranks.accounts_for(best, count, rank)
+      }
+    }
+
+    upload = entry.value()
+    if not @filter.passes(state, edit viewer, upload) { continue }
+    rank = Rank { metres: @origin.metres_to(viewer.location_of(upload)), id: entry.key() }
+    if @after is some(last_sent) and rank <= last_sent { continue }
+    ranks.offer(edit best, count, rank)
+  }
 }
 
 fn nearest(state: State, edit viewer: Viewer, wanted: Wanted, origin: Point) -> UploadPage {
@@ -114,20 +210,8 @@ fn nearest(state: State, edit viewer: Viewer, wanted: Wanted, origin: Point) -> 
     after = error.check_field("cursor", Rank.from_cursor(wanted.cursor), "isn't from this search")
   }
 
-  // This keeps one more than a page, to tell whether there's another.
-  var best = List<Rank>()
-  for (row, least_metres) in origin.rows_by_distance() {
-    if best.get(wanted.limit) is some(worst) and worst.metres < least_metres { break }
-    for entry in state.uploads.all_with_key(it => it.row, row) {
-      upload = entry.value()
-      if not filter.passes(state, edit viewer, upload) { continue }
-      rank = Rank { metres: origin.metres_to(viewer.location_of(upload)), id: entry.key() }
-      if after is some(last_sent) and rank <= last_sent { continue }
-      best.insert(best.partition_point(other => other < rank), rank)
-      best.truncate(wanted.limit + 1)
-    }
-  }
-
+  // This asks for one more than a page, to tell whether there's another.
+  best = Nearby { filter, origin, after }.first(state, edit viewer, wanted.limit + 1)
   uploads = best.first_items(wanted.limit).map(rank => {
     upload = state.uploads.get(rank.id) else panic("it was just found")
     UploadView { ..views.view_of(edit viewer, rank.id, upload), distance_metres: rank.metres }
