@@ -86,6 +86,10 @@ pub spec fn Viewer.visible_location(self, upload: Upload) -> Location {
   if @must_not_locate(upload) { :square(upload.point.square()) } else { :exact(upload.point) }
 }
 
+pub spec fn Viewer.visible_attachment(self, upload: Upload) -> Attachment? {
+  if @must_not_locate(upload) and upload.confirmed_by is none { none } else { upload.attachment }
+}
+
 pub fn viewer_for(state: State, caller: http.SignedIn<Text>) -> Viewer {
   claim result.id == caller.id and result.is_moderator == (caller.role >= moderator_role)
 

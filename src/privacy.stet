@@ -28,9 +28,9 @@ pub spec fn are_alike(a: State, b: State, caller: SignedIn<Text>) -> Bool {
 }
 
 // A refusal could give a secret away too, so it's compared as well.
-type Outcome<T> = replied(T) | refused(error.Error)
+pub type Outcome<T> = replied(T) | refused(error.Error)
 
-fn outcome<T>(reply: fn() -> T fails error.Error) -> Outcome<T> {
+pub fn outcome<T>(reply: fn() -> T fails error.Error) -> Outcome<T> {
   :replied(reply() catch refusal { return :refused(refusal) })
 }
 
@@ -60,4 +60,20 @@ pub fn secrets_change_no_download(
   in_a = outcome(() => downloads.attachment_for(a, caller, id))
   in_b = outcome(() => downloads.attachment_for(b, caller, id))
   proof_only(identical(in_a, in_b))
+}
+
+// Linking goes the same way wherever the points are, so a decoy upload learns nothing of them.
+pub fn secrets_change_no_link(
+  edit a: State,
+  edit b: State,
+  id: Text,
+  one: Upload,
+  other: Upload,
+) -> ProofOnly<Bool> fails nothing {
+  proved require identical(a.outings, b.outings), one.differs_only_in_secrets(other)
+  claim result
+
+  a.save_upload(id, one)
+  b.save_upload(id, other)
+  proof_only(identical(a.outings, b.outings))
 }

@@ -1,5 +1,7 @@
 // The route for searching uploads. It gets each location from the Viewer, so it can't filter or
 // sort by one that the caller may not see.
+part search_privacy
+
 import error
 import json { Json }
 import server/http { Request, SignedIn }
@@ -7,6 +9,7 @@ import server/verbs { Verbs }
 import ./access { Upload, Viewer }
 import ./geo { Area, DegreesEast, DegreesNorth, Point }
 import ./outings { OutingId }
+import ./privacy { are_alike, outcome }
 import ./ranks { Rank }
 import ./species
 import ./state { database, State }
@@ -90,28 +93,60 @@ fn Filter.passes(self, state: State, edit viewer: Viewer, upload: Upload) -> Boo
 data UploadPage is Json { uploads: List<UploadView>, next: Text? }
 
 fn search(caller: SignedIn<Text>, request: Request, wanted: Wanted) -> UploadPage {
-  database.read(request, state => {
-    var viewer = access.viewer_for(state, caller)
-    match (wanted.near_latitude, wanted.near_longitude) {
-      (none, none) => newest(state, edit viewer, wanted)
-      (some(north), some(east)) =>
-        nearest(state, edit viewer, wanted, Point.from_degrees(north, east))
-      else => fail error.bad_request("near_latitude and near_longitude go together")
-    }
-  })
+  database.read(request, state => page_for(state, caller, wanted))
 }
 
-fn newest(state: State, edit viewer: Viewer, wanted: Wanted) -> UploadPage {
+// search_privacy.stet's proof is about this, so put any new logic here and not in the handler.
+fn page_for(state: State, caller: SignedIn<Text>, wanted: Wanted) -> UploadPage {
+  match wanted.nearby(state) {
+    none => newest(state, caller, wanted)
+    some(nearby) => nearest(state, caller, nearby, wanted.limit)
+  }
+}
+
+fn newest(state: State, caller: SignedIn<Text>, wanted: Wanted) -> UploadPage {
+  var viewer = access.viewer_for(state, caller)
   filter = wanted.filter(state)
   page = state.uploads.all().reversed().page(wanted.cursor, wanted.limit, (id, upload) => {
-    if not filter.passes(state, edit viewer, upload) { return none }
-    some(views.view_of(edit viewer, id, upload))
+    filter.entry_for(state, edit viewer, id, upload)
   })
 
   UploadPage { uploads: page.items, next: page.next }
 }
 
+// All that the store's paging learns of an upload, apart from its id.
+fn Filter.entry_for(
+  self,
+  state: State,
+  edit viewer: Viewer,
+  id: Str,
+  upload: Upload,
+) -> UploadView? {
+  claim (result is not none) == @matches(state, old viewer, upload)
+  claim if result is some(view) { view.shows(old viewer, id, upload, none) }
+
+  if not @passes(state, edit viewer, upload) { return none }
+  views.view_of(edit viewer, id, upload)
+}
+
 data Nearby { filter: Filter, origin: Point, after: Rank? }
+
+// Returns none if the search isn't sorted by distance.
+fn Wanted.nearby(self, state: State) -> Nearby? {
+  origin = match (@near_latitude, @near_longitude) {
+    (none, none) => return none
+    (some(north), some(east)) => Point.from_degrees(north, east)
+    else => fail error.bad_request("near_latitude and near_longitude go together")
+  }
+
+  filter = @filter(state)
+  var after: Rank? = none
+  if not @cursor.is_empty() {
+    after = error.check_field("cursor", Rank.from_cursor(@cursor), "isn't from this search")
+  }
+
+  Nearby { filter, origin, after }
+}
 
 // Whether the rank is that of an upload which the search is for, going by what the viewer may know.
 spec fn Nearby.finds(self, state: State, viewer: Viewer, rank: Rank) -> Bool {
@@ -203,20 +238,34 @@ fn Nearby.offer_row(
   }
 }
 
-fn nearest(state: State, edit viewer: Viewer, wanted: Wanted, origin: Point) -> UploadPage {
-  filter = wanted.filter(state)
-  var after: Rank? = none
-  if not wanted.cursor.is_empty() {
-    after = error.check_field("cursor", Rank.from_cursor(wanted.cursor), "isn't from this search")
-  }
+fn nearest(state: State, caller: SignedIn<Text>, nearby: Nearby, limit: PageSize) -> UploadPage {
+  var viewer = access.viewer_for(state, caller)
 
   // This asks for one more than a page, to tell whether there's another.
-  best = Nearby { filter, origin, after }.first(state, edit viewer, wanted.limit + 1)
-  uploads = best.first_items(wanted.limit).map(rank => {
-    upload = state.uploads.get(rank.id) else panic("it was just found")
-    UploadView { ..views.view_of(edit viewer, rank.id, upload), distance_metres: rank.metres }
-  })
+  best = nearby.first(state, edit viewer, limit + 1)
+  next = if best.size > limit { some(best[limit - 1].cursor()) } else { none }
+  UploadPage { uploads: views_of(state, edit viewer, best.first_items(limit)), next }
+}
 
-  next = if best.size > wanted.limit { some(best[wanted.limit - 1].cursor()) } else { none }
-  UploadPage { uploads, next }
+fn views_of(state: State, edit viewer: Viewer, found: [Rank]) -> List<UploadView> {
+  claim result.size == found.size
+  claim every i in 0..found.size { is_view_at(result[i], state, old viewer, found[i]) }
+
+  var uploads = List<UploadView>()
+  for done, rank in found {
+    invariant uploads.size == done
+    invariant every i in 0..done { is_view_at(uploads[i], state, old viewer, found[i]) }
+
+    upload = state.uploads.get(rank.id) else panic("it was just found")
+    uploads.push(UploadView {
+      ..views.view_of(edit viewer, rank.id, upload),
+      distance_metres: rank.metres,
+    })
+  }
+
+  uploads
+}
+
+spec fn is_view_at(view: UploadView, state: State, viewer: Viewer, rank: Rank) -> Bool {
+  state.uploads.row(rank.id) is some(upload) and view.shows(viewer, rank.id, upload, rank.metres)
 }

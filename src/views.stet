@@ -1,6 +1,6 @@
 // An upload as it's sent to a client.
 import json { Json }
-import ./access { Upload, Viewer }
+import ./access { Attachment, Upload, Viewer }
 import ./geo { Location }
 
 type Degrees = Decimal(6)
@@ -26,7 +26,22 @@ pub data UploadView is Json {
   distance_metres: Int? = none,
 }
 
+// Whether the view has just what this viewer may know of the upload.
+pub spec fn UploadView.shows(self, viewer: Viewer, id: Str, upload: Upload, metres: Int?) -> Bool {
+  @id == id
+    and @uploader == upload.uploader
+    and @species == upload.species
+    and @seen_at == upload.seen_at
+    and @is_protected == viewer.sees_as_protected(upload)
+    and @location == location_view(viewer.visible_location(upload))
+    and @is_confirmed == (upload.confirmed_by is not none)
+    and @file == viewer.visible_attachment(upload).map(it => file_view(it))
+    and @distance_metres == metres
+}
+
 pub fn view_of(edit viewer: Viewer, id: Str, upload: Upload) -> UploadView {
+  claim result.shows(old viewer, id, upload, none)
+
   UploadView {
     id,
     uploader: upload.uploader,
@@ -35,9 +50,12 @@ pub fn view_of(edit viewer: Viewer, id: Str, upload: Upload) -> UploadView {
     is_protected: viewer.is_protected(upload),
     location: location_view(viewer.location_of(upload)),
     is_confirmed: upload.confirmed_by is not none,
-    file: viewer.attachment_of(upload)
-      .map(it => FileView { media_type: it.media_type, size: it.file.blob.size }),
+    file: viewer.attachment_of(upload).map(it => file_view(it)),
   }
+}
+
+fn file_view(attachment: Attachment) -> FileView {
+  FileView { media_type: attachment.media_type, size: attachment.file.blob.size }
 }
 
 fn location_view(location: Location) -> LocationView {

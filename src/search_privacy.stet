@@ -1,0 +1,76 @@
+// Proves of a search what privacy.stet does of a view and a download. Nothing calls this code.
+part of search
+
+// This covers the filters, the distances, the order, the cursor and the refusals.
+pub fn secrets_change_no_sort_by_distance(
+  a: State,
+  b: State,
+  caller: SignedIn<Text>,
+  wanted: Wanted,
+) -> ProofOnly<Bool> fails nothing {
+  proved require are_alike(a, b, caller)
+  claim result
+
+  asked = outcome(() => wanted.nearby(a))
+  if asked is :replied(none) { return proof_only(true) }  // The next proof is about those searches.
+
+  asked_in_b = outcome(() => wanted.nearby(b))
+  prove identical(asked, asked_in_b)
+  if asked is :replied(some(nearby)) { compare_nearest(a, b, caller, nearby, wanted.limit) }
+
+  in_a = outcome(() => page_for(a, caller, wanted))
+  in_b = outcome(() => page_for(b, caller, wanted))
+  spec has_true_bounds = if asked is :replied(some(sorted)) { sorted.origin.has_true_row_bounds() }
+  proof_only(if has_true_bounds { identical(in_a, in_b) })
+}
+
+fn compare_nearest(a: State, b: State, caller: SignedIn<Text>, nearby: Nearby, limit: PageSize) {
+  proved require are_alike(a, b, caller)
+  claim if nearby.origin.has_true_row_bounds()
+      and nearest(a, caller, nearby, limit) returns in_a
+      and nearest(b, caller, nearby, limit) returns in_b {
+    identical(in_a, in_b)
+  }
+
+  // Both worlds have the same ranks to find, and only one list can be the nearest of those.
+  var viewer_a = access.viewer_for(a, caller), viewer_b = access.viewer_for(b, caller)
+  prove every rank: Rank {
+    nearby.finds(a, viewer_a, rank) == nearby.finds(b, viewer_b, rank)
+  }
+
+  first_a = nearby.first(a, edit viewer_a, limit + 1)
+  first_b = nearby.first(b, edit viewer_b, limit + 1)
+  proof if nearby.origin.has_true_row_bounds() {
+    ranks.shortlists_agree(first_a, first_b, limit + 1)
+  }
+
+  views_a = views_of(a, edit viewer_a, first_a.first_items(limit))
+  views_b = views_of(b, edit viewer_b, first_b.first_items(limit))
+  prove if first_a == first_b {
+    every i in 0..views_a.size { identical(views_a[i], views_b[i]) }
+  }
+
+  prove if first_a == first_b { identical(views_a, views_b) }
+}
+
+// A list of the newest is put in order and cut into pages by the store, which a proof can't follow.
+// This covers all that the store is told: the filter or its refusal, and each upload's entry.
+pub fn secrets_change_no_entry(
+  a: State,
+  b: State,
+  caller: SignedIn<Text>,
+  wanted: Wanted,
+  id: Text,
+) -> ProofOnly<Bool> fails nothing {
+  proved require are_alike(a, b, caller)
+  claim result
+
+  in_a = outcome(() => listed_entry(a, caller, wanted, id))
+  in_b = outcome(() => listed_entry(b, caller, wanted, id))
+  proof_only(identical(in_a, in_b))
+}
+
+fn listed_entry(state: State, caller: SignedIn<Text>, wanted: Wanted, id: Str) -> UploadView? {
+  var viewer = access.viewer_for(state, caller)
+  wanted.filter(state).entry_for(state, edit viewer, id, try state.uploads.get(id))
+}
