@@ -15,19 +15,29 @@ fn post_harrier(client: TestClient, i: Int) -> Reply {
   try_post(client.with_header("idempotency-key", "key-{i}"), "Hen Harrier", file: "photo {i}")
 }
 
-test "whatever fails, an accepted upload is kept and protected, and a retry doesn't save it twice" {
-  set_time_limit(5m)
+fn upload_through_faults(count: Size) {
   with_forum((_, ann, bo) => {
-    replies = simulate(() => tasks.map_index(2, i => post_harrier(ann, i)))
+    replies = simulate(() => tasks.map_index(count, i => post_harrier(ann, i)))
     for i, reply in replies {
       if reply.end is not :status(201) { continue }
       id = reply.text_at("id")
       expect ann.get("/uploads/{id}/file").body == "photo {i}" and precision(bo, id) == "square"
     }
 
-    for i in 0..2 { expect post_harrier(ann, i).status() == 201 }
-    expect ann.get("/uploads").int_at("uploads.size") == 2
+    for i in 0..count { expect post_harrier(ann, i).status() == 201 }
+    expect ann.get("/uploads").int_at("uploads.size") == count
   })
+}
+
+test "whatever fails, an accepted upload is kept and protected, and a retry doesn't save it twice" {
+  set_time_limit(5m)
+  upload_through_faults(2)
+}
+
+// The test above has more faults than the gate tries, and this one is short enough to try them all.
+test "whatever fails, a lone upload is kept and protected, and saved once" {
+  set_time_limit(5m)
+  upload_through_faults(1)
 }
 
 test "whatever fails, a reidentification and its outing's protection are saved together" {
