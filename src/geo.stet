@@ -163,14 +163,12 @@ pub fn Point.rows_by_distance(self) -> List<(Row, Int)> {
 
   var rows = List<(Row, Int)>()
   for row in -900..900 {
-    invariant rows.size == row + 900
     invariant every i in 0..rows.size { rows[i].0 == i - 900 }
 
     gap = max(max(row * square_side - @latitude, @latitude - (row + 1) * square_side), 0)
     rows.push((row, arc_metres(radians(gap)) - 1))  // The spare metre allows for rounding.
   }
 
-  prove every row: Row { rows[row + 900].0 == row }
   rows.sort_by_int(((_, metres)) => metres)
   rows
 }

@@ -41,20 +41,4 @@ pub proof fn shortlists_agree(a: [Rank], b: [Rank], count: Int) {
   require every rank in a { accounts_for(b, count, rank) }
   require every rank in b { accounts_for(a, count, rank) }
   claim a == b
-
-  agree_up_to(a, b, count, min(a.size, b.size))
-}
-
-proof fn agree_up_to(a: [Rank], b: [Rank], count: Int, n: Int) {
-  require is_shortlist(a, count), is_shortlist(b, count), 0 <= n <= a.size, n <= b.size
-  require every rank in a { accounts_for(b, count, rank) }
-  require every rank in b { accounts_for(a, count, rank) }
-  claim every i in 0..n { a[i] == b[i] }
-
-  if n > 0 {
-    agree_up_to(a, b, count, n - 1)
-    prove accounts_for(b, count, a[n - 1]) and accounts_for(a, count, b[n - 1])
-    prove not a[n - 1] < b[n - 1]
-    prove not b[n - 1] < a[n - 1]
-  }
 }

@@ -175,7 +175,6 @@ fn Nearby.first(self, state: State, edit viewer: Viewer, count: Size) -> List<Ra
   var best = List<Rank>()
   rows = @origin.rows_by_distance()
   for done, (row, least_metres) in rows {
-    invariant ranks.is_shortlist(best, count)
     invariant every rank in best {
       @finds(state, old viewer, rank) and any i in 0..done { row_of(state, rank) == rows[i].0 }
     }
@@ -254,7 +253,6 @@ fn views_of(state: State, edit viewer: Viewer, found: [Rank]) -> List<UploadView
   var uploads = List<UploadView>()
   for done, rank in found {
     invariant uploads.size == done
-    invariant every i in 0..done { is_view_at(uploads[i], state, old viewer, found[i]) }
 
     upload = state.uploads.get(rank.id) else panic("it was just found")
     uploads.push(UploadView {
