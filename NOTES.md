@@ -10,6 +10,9 @@
 - **When does protection end?** The spec doesn't say. Here only a moderator can end it. Deleting or
   reidentifying the rare bird doesn't, since those who saw it listed could then read its location
   off the rest of the outing.
+- **What about the time before an outing is protected?** A Robin is shown exactly until the Hen
+  Harrier beside it is uploaded, reidentified or listed, and nothing can take back what was seen by
+  then. The spec has no delay before an upload is shown, so there's none here.
 - **Is there a list of all species?** The spec has none, so a species is free text. "Hen Harrier
   (female)", a misspelling or a Latin name isn't protected by a listing of "Hen Harrier" until
   someone reidentifies it or lists that name too.

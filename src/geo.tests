@@ -52,6 +52,7 @@ test "distances agree with known ones" {
   expect Point.from_degrees(51.55, -0.15).metres_to(:square(london.square())) == 0
 }
 
+// The proofs about sorting by distance suppose this, as `has_true_row_bounds`.
 test "nothing in a row is nearer than the row's bound" (from: Point, to: Point) {
   (_, bound) =
     from.rows_by_distance().first_where(((row, _)) => row == to.square().row) else panic("no row")
