@@ -1,7 +1,7 @@
 // Who sees which location.
 import tasks
 import server/scenarios { becomes_true, checkpoint }
-import ./forum { list_species, nest, post, precision, identify, sign_up, with_forum }
+import ./forum { found, list_species, nest, post, precision, identify, sign_up, with_forum }
 
 with scenarios
 
@@ -14,6 +14,25 @@ test "other members see only the square of a sensitive bird" {
     expect precision(ann, id) == "exact" and precision(mo, id) == "exact"
     expect ann.get("/uploads/{id}").json_at("is_protected") == "true"
     expect since.was_logged("/uploads") and not since.was_logged("54.123456")
+  })
+}
+
+test "a listing protects its bird in capitals, without accents and with any apostrophe" {
+  (listed, typed) = each(
+    ("ʻAkikiki", "'Akikiki"),
+    ("Montagu's Harrier", "Montaguʼs Harrier"),
+    ("Sakallı Akbaba", "SAKALLI AKBABA"),
+    ("Χρυσαετός", "ΧΡΥΣΑΕΤΟΣ"),
+    ("Rüppell's Vulture", "Ruppell's Vulture"),
+    ("オオタカ", "ｵｵﾀｶ"),
+  )
+
+  with_forum((mo, ann, bo) => {
+    expect list_species(mo, listed).status() == 200
+    id = post(ann, typed)
+    expect precision(bo, id) == "square"
+    expect mo.get("/uploads/{id}/outing").text_at("protected_for.0") == listed
+    expect found(bo, "species={listed.percent_encode()}") == [id]
   })
 }
 
