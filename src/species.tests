@@ -8,6 +8,55 @@ expect key_of("Rüppell's Warbler") == key_of("RU\u{308}PPELL'S WARBLER")
 expect key_of("Hen Harrier") != key_of("Marsh Harrier")
 expect key_of("オオタカ") != key_of("クマタカ")
 
+// Whether a listing under one name protects a bird that's reported under the other.
+fn protects(listed: Name, reported: Name) -> Bool {
+  all_year = Season { from: DayOfYear { month: 1, day: 1 }, to: DayOfYear { month: 12, day: 31 } }
+  var listings: Listings = store.Table()
+  listings.put(key_of(listed), Listing { name: listed, seasons: [all_year] })
+  is_sensitive(listings, key_of(reported), 0)
+}
+
+fn every_letter() -> List<Char> {
+  var letters = List<Char>()
+  for code in 0..=0x10_ffff {
+    if Char.of(u32(code)) is some(c) and unicode.is_letter(c) { letters.push(c) }
+  }
+
+  letters
+}
+
+fn without_accents(name: Str) -> Text {
+  var kept = ""
+  for c in unicode.nfd(name).chars {
+    if c is not '\u{300}'..='\u{36f}' { kept.push_char(c) }
+  }
+
+  kept
+}
+
+test "a listing protects its bird however any letter of its name is typed" {
+  set_time_limit(2m)
+  for letter in every_letter() {
+    name = "Hen {letter} Harrier"
+    for typed in [
+      unicode.upper(name),
+      unicode.lower(name),
+      unicode.nfd(name),
+      unicode.nfkc(name),
+      without_accents(name),
+    ] {
+      if typed != name { expect protects(name, typed) and protects(typed, name) }
+    }
+  }
+}
+
+test "a listing protects its bird with any apostrophe, or with none" {
+  marks: List<Text> = ["", "'", "‘", "’", "`", "´", "′", "ʹ", "ʻ", "ʼ", "ʽ", "ʾ", "ʿ", "ˈ", "ꞌ"]
+  expect protects("Montagu{each(marks)}s Harrier", "Montagu{each(marks)}s Harrier")
+}
+
+expect not protects("Hen Harrier", "Marsh Harrier") and not protects("オオタカ", "クマタカ")
+
 expect DayOfYear.read("02-29") == DayOfYear { month: 2, day: 29 }
 
 test "a day that no year has is refused" {
