@@ -34,7 +34,9 @@
 - Squares get narrower toward the poles: 6.5 km wide at 54°, and 2 km at 80°.
 - A season goes by when the bird was seen, so its outing stays protected after the season ends. It
   includes both of its days, in any time zone, and may run over the new year.
-- Names are matched by their letters and digits, ignoring case.
+- A bird is matched to a listing or a search by its name's letters and digits. Case, accents,
+  apostrophes and vowel signs are ignored, so a common bird whose name differs from a listed one
+  only in those is protected too.
 - An outing remembers every species that was reported in it, by square and hour but not by member.
   That outlasts a deletion, a reidentification and a member's leaving, until a moderator reassesses
   the outing. A listing that's added later applies to those reports too.

@@ -108,8 +108,8 @@ pub spec fn Outings.protects(self, listings: Listings, cell: Cell) -> Bool {
   @cells.row(cell) is some(outing) and @has_sensitive_bird(listings, outing)
 }
 
-// The species that were reported in the outing in a season that they're listed for. One may come
-// more than once.
+// The listed species that were reported in the outing in one of their seasons. One may come more
+// than once.
 pub fn Outings.sensitive_species(self, listings: Listings, outing: OutingId) -> List<species.Key> {
   claim result.is_empty() == not @has_sensitive_bird(listings, outing)
 
@@ -138,7 +138,7 @@ fn Outings.sensitive_species_in(self, listings: Listings, cell: Cell) -> List<sp
   prove every pair in keys { pair == (cell, pair.1) }
   reported = keys.map(((_, key)) => key)
   prove every key: species.Key { reported.has(key) == (@reports.row((cell, key)) is not none) }
-  reported.filter(key => species.is_sensitive(listings, key, cell.hour))
+  reported.flat_map(key => species.listed_as(listings, key, cell.hour))
 }
 
 pub fn Outings.is_protected(self, listings: Listings, outing: OutingId) -> Bool {

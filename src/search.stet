@@ -47,7 +47,7 @@ fn Wanted.area(self) -> Area? {
 
 data Filter {
   area: Area?,
-  species: species.Key?,
+  species: species.Likeness?,
   uploader: Text?,
   outing: OutingId?,
   awaiting_confirmation: Bool,
@@ -56,7 +56,7 @@ data Filter {
 fn Wanted.filter(self, state: State) -> Filter {
   Filter {
     area: @area(),
-    species: @species.map(name => species.key_of(name)),
+    species: @species.map(name => species.likeness_of(species.key_of(name))),
     uploader: @uploader,
     outing: @outing_of.map(id => state.outing_of(id)),
     awaiting_confirmation: @awaiting_confirmation,
@@ -66,9 +66,10 @@ fn Wanted.filter(self, state: State) -> Filter {
 spec fn Filter.matches(self, state: State, viewer: Viewer, upload: Upload) -> Bool {
   (if @uploader is some(uploader) { upload.uploader == uploader })
     and (if @area is some(area) { area.meets(viewer.visible_location(upload)) })
-    and (if @species is some(wanted) and species.key_of(upload.species) returns key {
-      key == wanted
-    })
+    and (if @species is some(wanted)
+        and species.likeness_of(species.key_of(upload.species)) returns likeness {
+          likeness == wanted
+        })
     and (if @outing is some(outing) { state.outings.is_in(upload.cell(), outing) })
     and (if @awaiting_confirmation {
       upload.confirmed_by is none and viewer.sees_as_protected(upload)
@@ -85,7 +86,10 @@ fn Filter.passes(self, state: State, edit viewer: Viewer, upload: Upload) -> Boo
     if not area.meets(viewer.location_of(upload)) { return false }
   }
 
-  if @species is some(key) and species.key_of(upload.species) != key { return false }
+  if @species is some(wanted) and species.likeness_of(species.key_of(upload.species)) != wanted {
+    return false
+  }
+
   if @outing is some(outing) and state.outings.outing_at(upload.cell()) != outing { return false }
   not @awaiting_confirmation or (upload.confirmed_by is none and viewer.is_protected(upload))
 }

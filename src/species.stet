@@ -10,12 +10,13 @@ pub type Name = Text
   where it.char_count() <= 120 and it.chars.any(c => unicode.is_letter(c)),
     "must be a name of up to 120 characters"
 
-// What names are compared by. It's a type of its own, so that a listing can't be looked up by a
-// name as it was typed.
+// What a listing or a report is stored under. It's a type of its own, so that neither can be looked
+// up by a name as it was typed.
 pub type Key = distinct Text
 
 // Keeps only the letters and digits, in lower case, so that "Hen Harrier" and "hen-harrier" are one
-// bird.
+// bird. Keys are saved, and a report has no name to make a new one from. So never change this, and
+// change `likeness_of` to match more names.
 pub fn key_of(name: Str) -> Key {
   var kept = ""
   for c in unicode.name_key(name).chars {
@@ -23,6 +24,24 @@ pub fn key_of(name: Str) -> Key {
   }
 
   Key(kept)
+}
+
+// What a bird is matched to a listing or a search by. It errs toward matching, since it's better
+// to blur a common bird than to show a rare one.
+pub type Likeness = distinct Text
+
+// Also drops accents and apostrophes, and makes a letter's wide and narrow forms the same.
+pub fn likeness_of(key: Key) -> Likeness {
+  var kept = ""
+  for c in unicode.fold_full(unicode.nfkd(Text(key))).chars {
+    match c {
+      'ı' => kept.push('i')              // Both have the capital I.
+      '\u{2b9}'..='\u{2ff}' | 'ꞌ' => {}  // Unicode calls these apostrophes and accents letters.
+      else => if unicode.is_letter(c) or c.is_digit() { kept.push_char(c) }
+    }
+  }
+
+  Likeness(kept)
 }
 
 // A day that comes round every year, written as "04-15".
@@ -61,7 +80,13 @@ pub type Seasons = List<Season> where 1 <= it.size <= 50, "must have 1 to 50 sea
 // A moderator's word that a species is sensitive.
 pub data Listing { name: Name, seasons: Seasons }
 
-pub type Listings = store.Table<Key, Listing>
+pub data ListingIndexes { likeness: store.Index<Likeness> }
+
+pub ListingIndexes is store.Indexes<Key, Listing> {
+  fn add_keys(edit self, key: Key, _listing: Listing) { @likeness.add(likeness_of(key)) }
+}
+
+pub type Listings = store.Table<Key, Listing, store.InMemory, ListingIndexes>
 
 type ZoneOffset = Int where -12 <= it <= 14
 
@@ -82,6 +107,19 @@ fn Listing.covers(self, hour: Hour) -> Bool {
   @seasons.any(season => season.has(west) or season.has(utc) or season.has(east))
 }
 
+// The keys of the listings that protect a bird which was seen in this hour.
+pub fn listed_as(listings: Listings, key: Key, hour: Hour) -> List<Key> {
+  claim every listed: Key {
+    result.has(listed)
+      == (listings.row(listed) is some(listing)
+        and likeness_of(listed) == likeness_of(key)
+        and listing.covers(hour))
+  }
+
+  alike = listings.all_with_key(it => it.likeness, likeness_of(key)).keys()
+  alike.filter(listed => listings.get(listed) is some(listing) and listing.covers(hour))
+}
+
 pub fn is_sensitive(listings: Listings, key: Key, hour: Hour) -> Bool {
-  listings.get(key) is some(listing) and listing.covers(hour)
+  not listed_as(listings, key, hour).is_empty()
 }

@@ -25,10 +25,11 @@ fn every_letter() -> List<Char> {
   letters
 }
 
+// U+0345 isn't an accent, but ancient Greek's iota written under a letter. Its capital is Ι.
 fn without_accents(name: Str) -> Text {
   var kept = ""
   for c in unicode.nfd(name).chars {
-    if c is not '\u{300}'..='\u{36f}' { kept.push_char(c) }
+    if c is not '\u{300}'..='\u{344}' | '\u{346}'..='\u{36f}' { kept.push_char(c) }
   }
 
   kept
