@@ -1,5 +1,5 @@
 import server/scenarios { anonymous }
-import ./forum { admin, list_species, sign_up, with_server }
+import ./forum { admin, list_species, post, precision, sign_up, with_forum, with_server }
 
 with scenarios
 
@@ -33,5 +33,23 @@ test "another spelling replaces or removes the same listing" {
     expect boss.delete("/sensitive-species/HenHarrier").status() == 204
     expect boss.delete("/sensitive-species/HenHarrier").status() == 404
     expect ann.get("/sensitive-species").int_at("listings.size") == 0
+  })
+}
+
+// In Hindi, the rosefinch and the parrot differ only in their vowel signs.
+test "listing or removing one bird leaves the listing of another, and its nests stay hidden" {
+  with_forum((mo, ann, bo) => {
+    (rosefinch, parrot) = ("तूती", "तोता")
+    _ = list_species(mo, rosefinch)
+    id = post(ann, rosefinch)
+
+    (reply, refusal) = if each(true, false) {
+      (list_species(mo, parrot, from: "11-01", to: "01-31"), 409)
+    } else {
+      (mo.delete("/sensitive-species/{parrot.percent_encode()}"), 404)
+    }
+
+    expect precision(bo, id) == "square"
+    expect reply.status() == refusal
   })
 }
