@@ -4,7 +4,7 @@ import json { Json }
 import server/http { Request, Response, SignedIn, Staff }
 import server/verbs { Verbs }
 import ./access
-import ./species { Listing, Seasons }
+import ./species { Listing, Listings, Seasons }
 import ./state { database }
 
 pub fn add_routes(edit router: http.Router<Text>) {
@@ -34,17 +34,40 @@ fn put(caller: Staff<Text>, request: Request, name: species.Name, new: NewListin
   listing = Listing { name, seasons: new.seasons }
   database.write(request, caller, (state, tx) => {
     access.check_moderator(tx)
-    state.listings.put(species.key_of(name), listing)
+    save(edit state.listings, listing)
     http.json_of(200, view_of(listing))
   })
 }
 
 fn delete(caller: Staff<Text>, request: Request, name: species.Name) -> Response {
-  key = species.key_of(name)
   database.write(request, caller, (state, tx) => {
     access.check_moderator(tx)
-    if not state.listings.has(key) { fail error.not_found() }
-    state.listings.remove(key)
+    remove(edit state.listings, name)
     http.empty(204)
   })
+}
+
+// Whether every listing that isn't spelled as `name` is still as it was.
+spec fn keeps_others(before: Listings, after: Listings, name: Str) -> Bool {
+  every key: species.Key {
+    if before.row(key) is some(other)
+        and species.spelling_of(other.name) != species.spelling_of(name) {
+      after.row(key) == other
+    }
+  }
+}
+
+fn save(edit listings: Listings, listing: Listing) {
+  claim keeps_others(old listings, listings, listing.name)
+  claim if succeeds { listings.row(species.key_of(listing.name)) == listing }
+
+  listings.put(species.key_of(listing.name), listing)
+}
+
+fn remove(edit listings: Listings, name: Str) {
+  claim keeps_others(old listings, listings, name)
+
+  key = species.key_of(name)
+  if not listings.has(key) { fail error.not_found() }
+  listings.remove(key)
 }

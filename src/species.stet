@@ -26,6 +26,18 @@ pub fn key_of(name: Str) -> Key {
   Key(kept)
 }
 
+// What tells one listed name from another. Unlike a key it has the marks, which are the vowels of
+// Hindi and Thai.
+pub fn spelling_of(name: Str) -> Text {
+  var kept = ""
+  for c in unicode.name_key(name).chars {
+    is_mark = unicode.category(c) is :nonspacing_mark | :spacing_mark
+    if unicode.is_letter(c) or unicode.is_digit(c) or is_mark { kept.push_char(c) }
+  }
+
+  kept
+}
+
 // What a bird is matched to a listing or a search by. It errs toward matching, since it's better
 // to blur a common bird than to show a rare one.
 pub type Likeness = distinct Text

@@ -2,6 +2,16 @@ test "case, spacing and punctuation don't make another species" {
   spelling =
     each("montagus harrier", " MONTAGU’S  Harrier ", "Montagu's-Harrier", "Montagus\tHarrier")
   expect key_of(spelling) == key_of("Montagu's Harrier")
+  expect spelling_of(spelling) == spelling_of("Montagu's Harrier")
+}
+
+test "any letter, digit or vowel sign makes another spelling" {
+  for code in 0..=0x10_ffff {
+    if Char.of(u32(code)) is some(c)
+        and unicode.category(c).label is "Lu" | "Ll" | "Lt" | "Lm" | "Lo" | "Mn" | "Mc" | "Nd" {
+      expect spelling_of("त{c}त") != spelling_of("तत")
+    }
+  }
 }
 
 expect key_of("Rüppell's Warbler") == key_of("RU\u{308}PPELL'S WARBLER")
