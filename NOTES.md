@@ -37,6 +37,9 @@
 - A bird is matched to a listing or a search by its name's letters and digits. Case, accents,
   apostrophes and vowel signs are ignored, so a common bird whose name differs from a listed one
   only in those is protected too.
+- A listing is replaced or removed by its own name, ignoring case, spaces and punctuation. A name
+  that differs from a listed one only in vowel signs or other separate marks can't be listed beside
+  it (409 `similar_name`). Add its seasons to that listing, which protects both.
 - An outing remembers every species that was reported in it, by square and hour but not by member.
   That outlasts a deletion, a reidentification and a member's leaving, until a moderator reassesses
   the outing. A listing that's added later applies to those reports too.

@@ -61,13 +61,21 @@ fn save(edit listings: Listings, listing: Listing) {
   claim keeps_others(old listings, listings, listing.name)
   claim if succeeds { listings.row(species.key_of(listing.name)) == listing }
 
-  listings.put(species.key_of(listing.name), listing)
+  key = species.key_of(listing.name)
+  if listings.get(key) is some(other) and not other.is_named(listing.name) {
+    fail error.conflict(
+      "a listed name has the same letters and protects this bird too, so add the seasons there",
+      code: "similar_name",
+    )
+  }
+
+  listings.put(key, listing)
 }
 
 fn remove(edit listings: Listings, name: Str) {
   claim keeps_others(old listings, listings, name)
 
   key = species.key_of(name)
-  if not listings.has(key) { fail error.not_found() }
+  if not error.found(listings.get(key)).is_named(name) { fail error.not_found() }
   listings.remove(key)
 }

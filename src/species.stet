@@ -92,6 +92,8 @@ pub type Seasons = List<Season> where 1 <= it.size <= 50, "must have 1 to 50 sea
 // A moderator's word that a species is sensitive.
 pub data Listing { name: Name, seasons: Seasons }
 
+pub fn Listing.is_named(self, name: Str) -> Bool { spelling_of(@name) == spelling_of(name) }
+
 pub data ListingIndexes { likeness: store.Index<Likeness> }
 
 pub ListingIndexes is store.Indexes<Key, Listing> {
