@@ -53,3 +53,13 @@ test "listing or removing one bird leaves the listing of another, and its nests 
     expect reply.status() == refusal
   })
 }
+
+test "a name with a slash can be listed and removed" {
+  with_forum((mo, ann, bo) => {
+    id = post(ann, "Hen/Pallid Harrier")
+    expect list_species(mo, "Hen/Pallid Harrier").status() == 200
+    expect precision(bo, id) == "square"
+    expect mo.delete("/sensitive-species/Hen%2FPallid%20Harrier").status() == 204
+    expect precision(bo, id) == "exact"
+  })
+}
