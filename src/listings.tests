@@ -1,5 +1,5 @@
 import server/scenarios { anonymous }
-import ./forum { admin, list_species, post, precision, sign_up, with_forum, with_server }
+import ./forum { admin, identify, list_species, post, precision, sign_up, with_forum, with_server }
 
 with scenarios
 
@@ -62,4 +62,31 @@ test "a name with a slash can be listed and removed" {
     expect mo.delete("/sensitive-species/Hen%2FPallid%20Harrier").status() == 204
     expect precision(bo, id) == "exact"
   })
+}
+
+fn expect_listable(names: [Text]) {
+  with_forum((mo, ann, bo) => {
+    id = post(ann, "Robin")
+    for name in names {
+      expect identify(mo, id, name).status() == 204
+      expect list_species(mo, name).text_at("species") == name
+      expect precision(bo, id) == "square"
+      expect mo.delete("/sensitive-species/{name.percent_encode()}").status() == 204
+      expect precision(bo, id) == "exact"
+    }
+  })
+}
+
+test "any name that a bird can be given can be listed and removed" (name: species.Name) {
+  expect_listable([name])
+}
+
+test "so can a name with any ASCII character in it" {
+  var names: List<Text> = ["a/../b", "../a", "a//b", "a%2Fb"]
+  for byte in 0..128 {
+    c = Char(u8(byte))
+    names.push("{c}Hen{c}Pallid{c}")
+  }
+
+  expect_listable(names)
 }
