@@ -40,6 +40,8 @@
 - A listing is replaced or removed by its own name, ignoring case, spaces and punctuation. A name
   that differs from a listed one only in vowel signs or other separate marks can't be listed beside
   it (409 `similar_name`). Add its seasons to that listing, which protects both.
+- A name to be listed goes in the path, with a slash as `%2F`. A control character, or a `.` or `..`
+  as a whole part between slashes, gets 400. List the name without it, which protects the same birds.
 - An outing remembers every species that was reported in it, by square and hour but not by member.
   That outlasts a deletion, a reidentification and a member's leaving, until a moderator reassesses
   the outing. A listing that's added later applies to those reports too.

@@ -1,7 +1,7 @@
 // The routes for the list of sensitive species.
 import error
 import json { Json }
-import server/http { Request, Response, SignedIn, Staff }
+import server/http { Request, Response, SignedIn, Staff, WithSlashes }
 import server/verbs { Verbs }
 import ./access
 import ./species { Listing, Listings, Seasons }
@@ -9,8 +9,8 @@ import ./state { database }
 
 pub fn add_routes(edit router: http.Router<Text>) {
   router.read("GET /sensitive-species", list)
-  router.write("PUT /sensitive-species/:name", put)
-  router.write("DELETE /sensitive-species/:name", delete)
+  router.write("PUT /sensitive-species/:name*", put)
+  router.write("DELETE /sensitive-species/:name*", delete)
 }
 
 data NewListing is Json { seasons: Seasons }
@@ -30,8 +30,8 @@ fn list(_: SignedIn<Text>, request: Request, wanted: Wanted) -> ListingPage {
   })
 }
 
-fn put(caller: Staff<Text>, request: Request, name: species.Name, new: NewListing) -> Response {
-  listing = Listing { name, seasons: new.seasons }
+fn put(caller: Staff<Text>, request: Request, name: WithSlashes, new: NewListing) -> Response {
+  listing = Listing { name: error.found(species.Name.of(name.text)), seasons: new.seasons }
   database.write(request, caller, (state, tx) => {
     access.check_moderator(tx)
     save(edit state.listings, listing)
@@ -39,10 +39,10 @@ fn put(caller: Staff<Text>, request: Request, name: species.Name, new: NewListin
   })
 }
 
-fn delete(caller: Staff<Text>, request: Request, name: species.Name) -> Response {
+fn delete(caller: Staff<Text>, request: Request, name: WithSlashes) -> Response {
   database.write(request, caller, (state, tx) => {
     access.check_moderator(tx)
-    remove(edit state.listings, name)
+    remove(edit state.listings, name.text)
     http.empty(204)
   })
 }

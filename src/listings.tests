@@ -64,14 +64,32 @@ test "a name with a slash can be listed and removed" {
   })
 }
 
+// The server library refuses any path that has a control byte, or a segment that's . or .., so a
+// moderator has to type a space for those.
+fn fit_for_a_path(name: Str) -> Text {
+  var spaced = ""
+  for c in name.chars {
+    spaced.push_char(if c < ' ' or c == '\u{7f}' { ' ' } else { c })
+  }
+
+  spaced.split('/').map(part => without_dot_segments(part)).join("/")
+}
+
+// It counts a backslash as a slash there.
+fn without_dot_segments(text: Str) -> Text {
+  text.split('\\').map(part => if part is "." | ".." { " " } else { part }).join("\\")
+}
+
 fn expect_listable(names: [Text]) {
   with_forum((mo, ann, bo) => {
     id = post(ann, "Robin")
     for name in names {
       expect identify(mo, id, name).status() == 204
-      expect list_species(mo, name).text_at("species") == name
+      listed = fit_for_a_path(name)
+      if listed != name { expect list_species(mo, name).text_at("error") == "odd_path" }
+      expect list_species(mo, listed).text_at("species") == listed
       expect precision(bo, id) == "square"
-      expect mo.delete("/sensitive-species/{name.percent_encode()}").status() == 204
+      expect mo.delete("/sensitive-species/{listed.percent_encode()}").status() == 204
       expect precision(bo, id) == "exact"
     }
   })
@@ -82,7 +100,7 @@ test "any name that a bird can be given can be listed and removed" (name: specie
 }
 
 test "so can a name with any ASCII character in it" {
-  var names: List<Text> = ["a/../b", "../a", "a//b", "a%2Fb"]
+  var names: List<Text> = ["a/../b", "../a", "a//b", "a%2Fb", ".\\a"]
   for byte in 0..128 {
     c = Char(u8(byte))
     names.push("{c}Hen{c}Pallid{c}")

@@ -90,7 +90,7 @@ fn set_up_member(name: Str) -> Customer {
     staff: [boss],
     staff_only: [
       "/moderators/*",
-      "PUT DELETE /sensitive-species/:name",
+      "PUT DELETE /sensitive-species/:name*",
       "/uploads/:id/confirmation",
       "/uploads/:id/outing/*",
     ],
