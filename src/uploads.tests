@@ -1,5 +1,7 @@
 import server/scenarios { anonymous, kill, start, stored_rows }
-import ./forum { moderator, post, identify, sign_up, try_post, with_forum, with_server }
+import ./forum {
+  list_species, moderator, post, identify, sign_up, try_post, with_forum, with_server,
+}
 
 with scenarios
 
@@ -62,5 +64,14 @@ test "uploads and reidentifications count as reports, unless one protects a nest
     expect counted.size == 1 and counted[0].value == "2"
     _ = identify(ann, id, "Hen Harrier")
     expect stored_rows("reports_made") == counted
+  })
+}
+
+test "changing one sensitive bird for another counts as a report" {
+  with_forum((mo, ann, _) => {
+    _ = list_species(mo, "Osprey")
+    id = post(ann, "Hen Harrier")
+    expect identify(ann, id, "Osprey").status() == 204
+    expect stored_rows("reports_made")[0].value == "2"
   })
 }
