@@ -75,3 +75,19 @@ test "changing one sensitive bird for another counts as a report" {
     expect stored_rows("reports_made")[0].value == "2"
   })
 }
+
+type Bird = robin | wren | harrier | osprey | eagle
+type Birds = List<Bird> where it.size <= 12
+
+// So the quota on reports also limits what a member can add out of a full server's reserve.
+test "at least half of a member's reports count against their quota" (first: Bird, later: Birds) {
+  with_forum((mo, ann, _) => {
+    for rare in ["harrier", "osprey", "eagle"] { _ = list_species(mo, rare) }
+    id = post(ann, first.name)
+    for done, bird in later {
+      expect identify(ann, id, bird.name).status() == 204
+      counted = stored_rows("reports_made")[0].value.to_int() else panic("it's a count")
+      expect 2 * counted >= done + 2
+    }
+  })
+}
