@@ -55,4 +55,4 @@
 - Coordinates are rounded to six places. A sighting can't be before 1800, or over a day ahead.
 - A file may be of any type, from 1 byte to 100 MB. A member may keep 10,000 uploads and 10 GB, and
   make 50,000 uploads and reidentifications in all. That last limit doesn't count a moderator's, or
-  a reidentification as a sensitive bird.
+  a reidentification that makes a bird sensitive when it wasn't.

@@ -80,10 +80,12 @@ data Identification is Json { species: species.Name }
 fn reidentify(caller: SignedIn<Text>, request: Request, id: Str, new: Identification) -> Response {
   database.write(request, caller, (state, tx) => {
     var upload = access.upload_to_change(state, tx, id)
+    was_sensitive = is_of_sensitive_bird(state, upload)
     upload.species = new.species
 
-    // Neither a quota nor a server that's nearly full may stop a nest from being protected.
-    if species.is_sensitive(state.listings, species.key_of(new.species), upload.cell().hour) {
+    // Neither a quota nor a server that's nearly full may stop a nest from being protected. If the
+    // bird was already sensitive, then its nest is protected, and this is a report like any other.
+    if is_of_sensitive_bird(state, upload) and not was_sensitive {
       tx.allow_when_full()
     } else {
       quotas.count_report(edit state, tx)
@@ -92,6 +94,10 @@ fn reidentify(caller: SignedIn<Text>, request: Request, id: Str, new: Identifica
     state.save_upload(id, upload)
     http.empty(204)
   })
+}
+
+fn is_of_sensitive_bird(state: State, upload: Upload) -> Bool {
+  species.is_sensitive(state.listings, species.key_of(upload.species), upload.cell().hour)
 }
 
 fn delete(caller: SignedIn<Text>, request: Request, id: Str) -> Response {
