@@ -121,19 +121,27 @@ fn Listing.covers(self, hour: Hour) -> Bool {
   @seasons.any(season => season.has(west) or season.has(utc) or season.has(east))
 }
 
+// Whether there's a listing under `listed` that's like this bird's name, and covers this hour.
+spec fn is_listed_as(listings: Listings, listed: Key, key: Key, hour: Hour) -> Bool {
+  listings.row(listed) is some(listing)
+    and likeness_of(listed) returns _
+    and likeness_of(key) returns _
+    and likeness_of(listed) == likeness_of(key)
+    and listing.covers(hour)
+}
+
+pub spec fn is_sensitive(listings: Listings, key: Key, hour: Hour) -> Bool {
+  any listed: Key { is_listed_as(listings, listed, key, hour) }
+}
+
 // The keys of the listings that protect a bird which was seen in this hour.
 pub fn listed_as(listings: Listings, key: Key, hour: Hour) -> List<Key> {
   claim every listed: Key {
-    result.has(listed)
-      == (listings.row(listed) is some(listing)
-        and likeness_of(listed) == likeness_of(key)
-        and listing.covers(hour))
+    result.has(listed) == is_listed_as(listings, listed, key, hour)
   }
+
+  claim result.is_empty() == not is_sensitive(listings, key, hour)
 
   alike = listings.all_with_key(it => it.likeness, likeness_of(key)).keys()
   alike.filter(listed => listings.get(listed) is some(listing) and listing.covers(hour))
-}
-
-pub fn is_sensitive(listings: Listings, key: Key, hour: Hour) -> Bool {
-  not listed_as(listings, key, hour).is_empty()
 }

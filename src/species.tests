@@ -23,7 +23,7 @@ fn protects(listed: Name, reported: Name) -> Bool {
   all_year = Season { from: DayOfYear { month: 1, day: 1 }, to: DayOfYear { month: 12, day: 31 } }
   var listings: Listings = store.Table()
   listings.put(key_of(listed), Listing { name: listed, seasons: [all_year] })
-  is_sensitive(listings, key_of(reported), 0)
+  listed_as(listings, key_of(reported), 0) == [key_of(listed)]
 }
 
 fn every_letter() -> List<Char> {
