@@ -15,7 +15,17 @@
   then. The spec has no delay before an upload is shown, so there's none here.
 - **Is there a list of all species?** The spec has none, so a species is free text. "Hen Harrier
   (female)", a misspelling or a Latin name isn't protected by a listing of "Hen Harrier" until
-  someone reidentifies it or lists that name too.
+  someone reidentifies it or lists that name too. Nor is the text ever hidden, so "Robin at Mill
+  Farm" gives its outing away.
+- **Should a known nest be protected outside its outing?** The spec protects outings, in season. So
+  a Robin at the same nest three hours later is shown exactly, and so is the Hen Harrier itself two
+  days before its season.
+- **How is a vandal stopped?** Anyone may join, and nobody can remove another member. With a chain of
+  false uploads, one member can join many outings and blur them all. Fifteen accounts can make an
+  outing of 150,000 uploads, which is too large to reassess: each try holds up other writers for
+  10 s, and then gets 422. The cure would be invitations or bans, which the spec doesn't have.
+- **May the last admin leave?** They can, and then nobody can appoint or dismiss a moderator until the
+  server is started with a new `ADMIN_NAME`.
 
 ## Rules that must always hold
 1. Other members never learn where a protected upload was made more finely than its coarse square:
