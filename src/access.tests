@@ -36,6 +36,22 @@ test "a listing protects its bird in capitals, without accents and with any apos
   })
 }
 
+test "a listed bird with a word added to its name protects its outing" {
+  with_forum((mo, ann, bo) => {
+    robin = post(ann, "Robin", "54.1240,-2.5670")
+    expect precision(bo, robin) == "exact"
+    harrier = post(ann, "Hen Harrier (female)", "54.1234,-2.5678")
+    for id in [robin, harrier] {
+      expect bo.get("/uploads/{id}").json_at("location")
+        == `{"precision":"square","south":54.100000,"west":-2.600000,"north":54.200000,"east":-2.500000}`
+      download = bo.get("/uploads/{id}/file")
+      expect download.status() == 403 and download.text_at("error") == "unconfirmed"
+    }
+
+    expect mo.get("/uploads/{robin}/outing").body == `{"protected_for":["Hen Harrier"]}`
+  })
+}
+
 test "a common bird, or a rare one out of season, is shown exactly" {
   with_forum((_, ann, bo) => {
     expect precision(bo, post(ann, "Robin")) == "exact"
