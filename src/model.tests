@@ -6,7 +6,12 @@ import ./forum { identify, list_species, post, with_forum }
 with scenarios
 
 type Person = ann | bo | mo
-type Bird = robin | harrier | osprey
+type Bird = robin | harrier | hen_harrier | osprey | ospreys | osprey_and_harrier | io | oriole
+
+// Any bird's name may be listed.
+fn Bird.protects(self, bird: Bird) -> Bool {
+  self == bird or (@name.size >= 3 and bird.name.contains(@name))
+}
 
 // A small world, in which sightings often share a cell, and are often linked by a chain.
 type Square = Int where 0 <= it <= 3
@@ -53,7 +58,7 @@ fn Model.outing_at(self, first: Spot) -> List<Spot> {
 
 fn Model.is_protected(self, spot: Spot) -> Bool {
   outing = @outing_at(spot)
-  @reports.any(((at, bird)) => outing.has(at) and @listed.has(bird))
+  @reports.any(((at, bird)) => outing.has(at) and @listed.any(name => name.protects(bird)))
 }
 
 fn Model.reassess(edit self, spot: Spot) {

@@ -121,12 +121,18 @@ fn Listing.covers(self, hour: Hour) -> Bool {
   @seasons.any(season => season.has(west) or season.has(utc) or season.has(east))
 }
 
-// Whether there's a listing under `listed` that's like this bird's name, and covers this hour.
+// A listed name matches wherever it occurs in a bird's, unless it's so short that it would turn up
+// by chance.
+spec fn matches(listed: Likeness, name: Likeness) -> Bool {
+  if Text(listed).char_count() < 3 { name == listed } else { Text(name).contains(Text(listed)) }
+}
+
+// Whether there's a listing under `listed` that matches this bird's name, and covers this hour.
 spec fn is_listed_as(listings: Listings, listed: Key, key: Key, hour: Hour) -> Bool {
   listings.row(listed) is some(listing)
     and likeness_of(listed) returns _
     and likeness_of(key) returns _
-    and likeness_of(listed) == likeness_of(key)
+    and matches(likeness_of(listed), likeness_of(key))
     and listing.covers(hour)
 }
 

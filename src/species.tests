@@ -66,6 +66,30 @@ test "a listing protects its bird with any apostrophe, or with none" {
   expect protects("Montagu{each(marks)}s Harrier", "Montagu{each(marks)}s Harrier")
 }
 
+test "nothing that's added before or after a listed name takes its protection away" (
+  before: Text,
+  after: Text,
+) {
+  listed: Name = each("Kea", "Hen Harrier", "Χρυσαετός", "オオタカ", "참매", "तीतर")
+  expect protects(listed, "{before.first_chars(50)}{listed}{after.first_chars(50)}")
+}
+
+// Some letters change with their neighbours, as a Greek sigma or a Korean syllable's parts do.
+test "nor does any letter, beside the name or at either end of it" {
+  set_time_limit(2m)
+  for letter in every_letter() {
+    expect protects("Σπίζας", "{letter}Σπίζας{letter}") and protects("참매", "{letter}참매{letter}")
+    expect protects("{letter}Kea{letter}", "a{letter}Kea{letter}s")
+  }
+}
+
+test "a listed name of under three letters and digits has to be the bird's whole name" {
+  (listed, typed) =
+    each(("ʻIo", "io"), ("ʻŌʻū", "O-u"), ("朱鷺", "朱 鷺"), ("A1", "a 1"), ("ʻ", "ʼ"))
+  expect protects(listed, typed)
+  expect not protects(listed, each("a{typed}", "{typed}s", "Male {typed} nest"))
+}
+
 expect not protects("Hen Harrier", "Marsh Harrier") and not protects("オオタカ", "クマタカ")
 
 expect DayOfYear.read("02-29") == DayOfYear { month: 2, day: 29 }
