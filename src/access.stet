@@ -64,8 +64,10 @@ pub type Viewer {
   state: read State,
   id: Text,
   is_moderator: Bool,
+  matcher: species.Matcher,
   known: Map<OutingId, Bool> = Map(),
 }
+  claim identical(@matcher.listings, @state.listings)
   claim every outing, answer in @known {
     answer == @state.outings.has_sensitive_bird(@state.listings, outing)
   }
@@ -93,7 +95,8 @@ pub spec fn Viewer.visible_attachment(self, upload: Upload) -> Attachment? {
 pub fn viewer_for(state: State, caller: http.SignedIn<Text>) -> Viewer {
   claim result.id == caller.id and result.is_moderator == (caller.role >= moderator_role)
 
-  Viewer { state, id: caller.id, is_moderator: caller.role >= moderator_role }
+  matcher = species.Matcher(state.listings)
+  Viewer { state, id: caller.id, is_moderator: caller.role >= moderator_role, matcher }
 }
 
 fn Viewer.is_trusted_with(self, upload: Upload) -> Bool { @is_moderator or @id == upload.uploader }
@@ -103,7 +106,7 @@ pub fn Viewer.is_protected(edit self, upload: Upload) -> Bool {
 
   outing = @state.outings.outing_at(upload.cell())
   if @known.get(outing) is some(answer) { return answer }
-  answer = @state.outings.is_protected(@state.listings, outing)
+  answer = @state.outings.is_protected(edit @matcher, outing)
   @known[outing] = answer
   answer
 }

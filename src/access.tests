@@ -1,7 +1,9 @@
 // Who sees which location.
 import tasks
-import server/scenarios { becomes_true, checkpoint }
-import ./forum { found, list_species, nest, post, precision, identify, sign_up, with_forum }
+import server/scenarios { becomes_true, checkpoint, kill, start }
+import ./forum {
+  found, list_species, nest, post, precision, protected_for, identify, sign_up, with_forum,
+}
 
 with scenarios
 
@@ -48,7 +50,74 @@ test "a listed bird with a word added to its name protects its outing" {
       expect download.status() == 403 and download.text_at("error") == "unconfirmed"
     }
 
-    expect mo.get("/uploads/{robin}/outing").body == `{"protected_for":["Hen Harrier"]}`
+    expect protected_for(mo, robin) == ["Hen Harrier"]
+  })
+}
+
+test "a listed name has to be unbroken and in season, and a search goes by the whole name" {
+  with_forum((mo, ann, bo) => {
+    _ = list_species(mo, "Osprey", to: "08-31")
+    blurred = ["Ospreys", "juv. OSPREY", "2 ospreys at nest", "Male Hen Harrier", "Osprey nest"]
+    ids = List.filled_by(blurred.size, i => post(ann, blurred[i], "{i},0"))
+    for id in ids { expect precision(bo, id) == "square" }
+    for i, name in ["Marsh Harrier", "Harrier", "Harrier, Hen", "Circus cyaneus"] {
+      expect precision(bo, post(ann, name, "{i},1")) == "exact"
+    }
+
+    in_autumn = post(ann, "Ospreys", nest, "2026-10-10T08:30:00Z")
+    expect precision(bo, in_autumn) == "exact"
+    expect found(bo, "species=ospreys") == [in_autumn, ids[0]]
+    expect found(bo, "species=Osprey").is_empty()
+  })
+}
+
+test "a name may match several listings, and each goes by its own seasons" {
+  with_forum((mo, ann, bo) => {
+    _ = list_species(mo, "Osprey", to: "08-31")
+    name = each("Osprey mobbing Hen Harrier", "Osprey, Hen Harrier and another Osprey")
+    (in_may, in_august) = (post(ann, name), post(ann, name, nest, "2026-08-15T08:30:00Z"))
+    expect precision(bo, in_may) == "square" and precision(bo, in_august) == "square"
+    expect protected_for(mo, in_may) == ["Hen Harrier", "Osprey"]
+    expect protected_for(mo, in_august) == ["Osprey"]
+  })
+}
+
+test "one listed name may contain another, and each is removed only by its own" {
+  with_forum((mo, ann, bo) => {
+    expect list_species(mo, "Curlew", "03-01", "03-31").status() == 200
+    expect list_species(mo, "Stone-curlew", "04-01", "08-31").status() == 200
+    in_march = post(ann, "Stone-curlew", nest, "2026-03-15T08:30:00Z")
+    expect precision(bo, in_march) == "square" and protected_for(mo, in_march) == ["Curlew"]
+    expect precision(bo, post(ann, "Curlew")) == "exact"
+
+    expect mo.delete("/sensitive-species/Curlews").status() == 404
+    expect mo.delete("/sensitive-species/Curlew").status() == 204
+    expect bo.get("/sensitive-species").contains("Stone-curlew")
+    expect precision(bo, in_march) == "exact"
+  })
+}
+
+test "a listing matches part of a name that an outing only remembers" {
+  with_forum((mo, ann, bo) => {
+    (falcon, wren) = (post(ann, "Peregrine Falcon"), post(ann, "Wren"))
+    expect ann.delete("/uploads/{falcon}").status() == 204
+    expect precision(bo, wren) == "exact"
+    _ = list_species(mo, "Peregrine", from: "03-01")
+    expect precision(bo, wren) == "square"
+    kill()
+    start([])
+    expect precision(bo, wren) == "square"
+    expect mo.post("/uploads/{wren}/outing/reassessment", "").status() == 200
+    expect precision(bo, wren) == "exact"
+  })
+}
+
+test "a very short listed name protects only a bird of just that name" {
+  with_forum((mo, ann, bo) => {
+    for name in ["ʻIo", "Kea"] { _ = list_species(mo, name, "01-01", "12-31") }
+    expect precision(bo, post(ann, "Io", "1,0")) == "square"
+    expect precision(bo, post(ann, "Keas", "2,0")) == "square"
+    expect precision(bo, post(ann, "Golden Oriole", "3,0")) == "exact"
   })
 }
 

@@ -59,6 +59,14 @@ pub fn precision(client: TestClient, id: Str) -> Text {
   client.get("/uploads/{id}").text_at("location.precision")
 }
 
+// The listings that protect the upload's outing, in alphabetical order.
+pub fn protected_for(moderator: TestClient, id: Str) -> List<Text> {
+  reply = moderator.get("/uploads/{id}/outing")
+  List
+    .filled_by(Size(reply.int_at("protected_for.size")), i => reply.text_at("protected_for.{i}"))
+    .sorted()
+}
+
 // Starts a server on which hen harriers are sensitive from April to July, and gives the scene a
 // moderator and two members.
 pub fn with_forum(scene: fn(TestClient, TestClient, TestClient)) {

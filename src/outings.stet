@@ -5,7 +5,7 @@
 import server/store
 import ./geo { Square }
 import ./hours { Hour }
-import ./species { Listings }
+import ./species { Listings, Matcher }
 
 pub data Cell { square: Square, hour: Hour }
 pub Cell is Ordered
@@ -110,23 +110,27 @@ pub spec fn Outings.protects(self, listings: Listings, cell: Cell) -> Bool {
 
 // The listed species that were reported in the outing in one of their seasons. One may come more
 // than once.
-pub fn Outings.sensitive_species(self, listings: Listings, outing: OutingId) -> List<species.Key> {
-  claim result.is_empty() == not @has_sensitive_bird(listings, outing)
+pub fn Outings.sensitive_species(
+  self,
+  edit matcher: Matcher,
+  outing: OutingId,
+) -> List<species.Key> {
+  claim result.is_empty() == not @has_sensitive_bird(matcher.listings, outing)
 
   var found = List<species.Key>()
   cells = @cells_of(outing)
   for done, cell in cells {
     invariant found.is_empty()
-      == every earlier in cells[..done] { not @has_sensitive_bird_in(listings, earlier) }
+      == every earlier in cells[..done] { not @has_sensitive_bird_in(matcher.listings, earlier) }
 
-    found.append(@sensitive_species_in(listings, cell))
+    found.append(@sensitive_species_in(edit matcher, cell))
   }
 
   found
 }
 
-fn Outings.sensitive_species_in(self, listings: Listings, cell: Cell) -> List<species.Key> {
-  claim result.is_empty() == not @has_sensitive_bird_in(listings, cell)
+fn Outings.sensitive_species_in(self, edit matcher: Matcher, cell: Cell) -> List<species.Key> {
+  claim result.is_empty() == not @has_sensitive_bird_in(matcher.listings, cell)
 
   keys = @reports.keys_in(:under(cell))
   prove every pair in keys {
@@ -138,13 +142,15 @@ fn Outings.sensitive_species_in(self, listings: Listings, cell: Cell) -> List<sp
   prove every pair in keys { pair == (cell, pair.1) }
   reported = keys.map(((_, key)) => key)
   prove every key: species.Key { reported.has(key) == (@reports.row((cell, key)) is not none) }
-  reported.flat_map(key => species.listed_as(listings, key, cell.hour))
+  var found = List<species.Key>()
+  for key in reported { found.append(matcher.listed_as(key, cell.hour)) }
+  found
 }
 
-pub fn Outings.is_protected(self, listings: Listings, outing: OutingId) -> Bool {
-  claim result == @has_sensitive_bird(listings, outing)
+pub fn Outings.is_protected(self, edit matcher: Matcher, outing: OutingId) -> Bool {
+  claim result == @has_sensitive_bird(matcher.listings, outing)
 
-  not @sensitive_species(listings, outing).is_empty()
+  not @sensitive_species(edit matcher, outing).is_empty()
 }
 
 // Removes the outing and its reports, and returns the cells that it had.

@@ -5,6 +5,7 @@ import server/http { Request, Response, Staff }
 import server/verbs { Verbs }
 import ./access
 import ./outings { OutingId }
+import ./species
 import ./state { database, State }
 
 pub fn add_routes(edit router: http.Router<Text>) {
@@ -19,7 +20,8 @@ pub fn add_routes(edit router: http.Router<Text>) {
 data OutingView is Json { protected_for: List<Text> }
 
 fn view_of(state: State, outing: OutingId) -> OutingView {
-  keys = Set.of(state.outings.sensitive_species(state.listings, outing)).keys()
+  var matcher = species.Matcher(state.listings)
+  keys = Set.of(state.outings.sensitive_species(edit matcher, outing)).keys()
   OutingView { protected_for: state.listings.get_all(keys).map(((_, listing)) => listing.name) }
 }
 

@@ -40,21 +40,33 @@ pub fn spelling_of(name: Str) -> Text {
 
 // What a bird is matched to a listing or a search by. It errs toward matching, since it's better
 // to blur a common bird than to show a rare one.
-pub type Likeness = distinct Text
+pub data Likeness { chars: List<Char> }
 
 // Also drops accents and apostrophes, and makes a letter's wide and narrow forms the same.
 pub fn likeness_of(key: Key) -> Likeness {
-  var kept = ""
+  var kept = List<Char>()
   for c in unicode.fold_full(unicode.nfkd(Text(key))).chars {
     match c {
       'ı' => kept.push('i')              // Both have the capital I.
       '\u{2b9}'..='\u{2ff}' | 'ꞌ' => {}  // Unicode calls these apostrophes and accents letters.
-      else => if unicode.is_letter(c) or c.is_digit() { kept.push_char(c) }
+      else => if unicode.is_letter(c) or c.is_digit() { kept.push(c) }
     }
   }
 
-  Likeness(kept)
+  Likeness { chars: kept }
 }
+
+// A hash of the first three characters from `start`, which narrows down the listed names that may
+// begin there. It has only 32,768 values, so whatever names members make up, a Matcher stays small.
+fn Likeness.opening_at(self, start: Size) -> Opening {
+  @bits_at(start) * 1024 + @bits_at(start + 1) * 32 + @bits_at(start + 2)
+}
+
+fn Likeness.bits_at(self, at: Int) -> Int {
+  if @chars.get(at) is some(c) { Int(c) % 32 } else { 0 }
+}
+
+pub type Opening = Int where 0 <= it < 32_768
 
 // A day that comes round every year, written as "04-15".
 pub data DayOfYear { month: time.Month, day: time.Day }
@@ -94,10 +106,12 @@ pub data Listing { name: Name, seasons: Seasons }
 
 pub fn Listing.is_named(self, name: Str) -> Bool { spelling_of(@name) == spelling_of(name) }
 
-pub data ListingIndexes { likeness: store.Index<Likeness> }
+pub data ListingIndexes { opening: store.Index<Opening> }
 
 pub ListingIndexes is store.Indexes<Key, Listing> {
-  fn add_keys(edit self, key: Key, _listing: Listing) { @likeness.add(likeness_of(key)) }
+  fn add_keys(edit self, key: Key, _listing: Listing) {
+    @opening.add(likeness_of(key).opening_at(0))
+  }
 }
 
 pub type Listings = store.Table<Key, Listing, store.InMemory, ListingIndexes>
@@ -121,10 +135,11 @@ fn Listing.covers(self, hour: Hour) -> Bool {
   @seasons.any(season => season.has(west) or season.has(utc) or season.has(east))
 }
 
-// A listed name matches wherever it occurs in a bird's, unless it's so short that it would turn up
-// by chance.
+// A listed name matches wherever it occurs in a bird's, unless it has under three characters.
 spec fn matches(listed: Likeness, name: Likeness) -> Bool {
-  if Text(listed).char_count() < 3 { name == listed } else { Text(name).contains(Text(listed)) }
+  size = listed.chars.size
+  if size < 3 { return name == listed }
+  any start in 0..=name.chars.size - size { name.chars[start..start + size] == listed.chars }
 }
 
 // Whether there's a listing under `listed` that matches this bird's name, and covers this hour.
@@ -140,14 +155,46 @@ pub spec fn is_sensitive(listings: Listings, key: Key, hour: Hour) -> Bool {
   any listed: Key { is_listed_as(listings, listed, key, hour) }
 }
 
-// The keys of the listings that protect a bird which was seen in this hour.
-pub fn listed_as(listings: Listings, key: Key, hour: Hour) -> List<Key> {
-  claim every listed: Key {
-    result.has(listed) == is_listed_as(listings, listed, key, hour)
+// The listings that have one opening, by their likeness, and the sizes of those likenesses.
+data Group { listed: Map<List<Char>, List<(Key, Listing)>>, sizes: List<Size> }
+
+fn group_of(listings: Listings, opening: Opening) -> Group {
+  var group = Group { listed: Map(), sizes: [] }
+  for (key, listing) in listings.all_with_key(it => it.opening, opening).to_list() {
+    chars = likeness_of(key).chars
+    group.sizes.push_unique(chars.size)
+    group.listed.get_or_insert(chars, []).push((key, listing))
   }
 
-  claim result.is_empty() == not is_sensitive(listings, key, hour)
+  group
+}
 
-  alike = listings.all_with_key(it => it.likeness, likeness_of(key)).keys()
-  alike.filter(listed => listings.get(listed) is some(listing) and listing.covers(hour))
+// Finds the listings that protect a bird. A search may ask about every bird in the forum, and a
+// lookup in the store for each letter of each name would take seconds, so `known` keeps them.
+pub type Matcher { pub readonly listings: read Listings, known: Map<Opening, Group> = Map() }
+
+pub fn Matcher.new(listings: Listings) -> Matcher { Matcher { listings } }
+
+// The keys of the listings that protect a bird which was seen in this hour.
+pub fn Matcher.listed_as(edit self, key: Key, hour: Hour) -> List<Key> {
+  claim every listed: Key {
+    result.has(listed) == is_listed_as(@listings, listed, key, hour)
+  }
+
+  claim result.is_empty() == not is_sensitive(@listings, key, hour)
+
+  name = likeness_of(key)
+  var found = List<Key>()
+  for start in 0..name.chars.size + 1 {
+    opening = name.opening_at(start)
+    group = @known.get_or_insert_by(opening, () => group_of(@listings, opening))
+    for size in group.sizes {
+      if start + size > name.chars.size or (size < 3 and size != name.chars.size) { continue }
+      for (listed, listing) in group.listed.get(name.chars[start..start + size]) else continue {
+        if listing.covers(hour) { found.push_unique(listed) }
+      }
+    }
+  }
+
+  found
 }

@@ -18,12 +18,21 @@ expect key_of("Rüppell's Warbler") == key_of("RU\u{308}PPELL'S WARBLER")
 expect key_of("Hen Harrier") != key_of("Marsh Harrier")
 expect key_of("オオタカ") != key_of("クマタカ")
 
-// Whether a listing under one name protects a bird that's reported under the other.
-fn protects(listed: Name, reported: Name) -> Bool {
+fn listed_all_year(names: [Name]) -> Listings {
   all_year = Season { from: DayOfYear { month: 1, day: 1 }, to: DayOfYear { month: 12, day: 31 } }
   var listings: Listings = store.Table()
-  listings.put(key_of(listed), Listing { name: listed, seasons: [all_year] })
-  listed_as(listings, key_of(reported), 0) == [key_of(listed)]
+  for name in names {
+    listings.put(key_of(name), Listing { name, seasons: [all_year] })
+  }
+
+  listings
+}
+
+// Whether a listing under one name protects a bird that's reported under the other.
+fn protects(listed: Name, reported: Name) -> Bool {
+  listings = listed_all_year([listed])
+  var matcher = Matcher(listings)
+  matcher.listed_as(key_of(reported), 0) == [key_of(listed)]
 }
 
 fn every_letter() -> List<Char> {
@@ -88,6 +97,34 @@ test "a listed name of under three letters and digits has to be the bird's whole
     each(("ʻIo", "io"), ("ʻŌʻū", "O-u"), ("朱鷺", "朱 鷺"), ("A1", "a 1"), ("ʻ", "ʼ"))
   expect protects(listed, typed)
   expect not protects(listed, each("a{typed}", "{typed}s", "Male {typed} nest"))
+}
+
+// With so few letters, names often contain each other. An a and an á have one likeness, and an a
+// and an Armenian ա have one opening.
+type Letter = a | accented_a | armenian_a | b
+type Word = List<Letter> where 1 <= it.size <= 6
+
+fn spelled(word: Word) -> Name {
+  word.map(letter => ["a", "á", "ա", "b"][Int(letter)]).join("")
+}
+
+test "one Matcher finds just the listings of each bird in turn" (
+  listed: List<Word>,
+  birds: List<Word>,
+) {
+  names = Set.of(listed.map(word => spelled(word))).keys()
+  listings = listed_all_year(names)
+  var matcher = Matcher(listings)
+  for word in birds + listed {
+    bird = spelled(word).replace("á", "a")
+    expected = names.filter(name => {
+      plain = name.replace("á", "a")
+      if plain.char_count() < 3 { bird == plain } else { bird.contains(plain) }
+    })
+
+    expect matcher.listed_as(key_of(spelled(word)), 0).map(key => Text(key)).sorted()
+      == expected.sorted()
+  }
 }
 
 expect not protects("Hen Harrier", "Marsh Harrier") and not protects("オオタカ", "クマタカ")

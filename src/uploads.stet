@@ -97,8 +97,8 @@ fn reidentify(caller: SignedIn<Text>, request: Request, id: Str, new: Identifica
 }
 
 fn is_of_sensitive_bird(state: State, upload: Upload) -> Bool {
-  not species.listed_as(state.listings, species.key_of(upload.species), upload.cell().hour)
-    .is_empty()
+  var matcher = species.Matcher(state.listings)
+  not matcher.listed_as(species.key_of(upload.species), upload.cell().hour).is_empty()
 }
 
 fn delete(caller: SignedIn<Text>, request: Request, id: Str) -> Response {

@@ -62,7 +62,7 @@ test "uploads and reidentifications count as reports, unless one protects a nest
     _ = identify(ann, id, "Wren")
     counted = stored_rows("reports_made")
     expect counted.size == 1 and counted[0].value == "2"
-    _ = identify(ann, id, "Hen Harrier")
+    _ = identify(ann, id, each("Hen Harrier", "Hen Harrier (female)"))
     expect stored_rows("reports_made") == counted
   })
 }
