@@ -80,16 +80,14 @@ fn Filter.passes(self, state: State, edit viewer: Viewer, upload: Upload) -> Boo
   claim result == @matches(state, old viewer, upload)
 
   if @uploader is some(uploader) and upload.uploader != uploader { return false }
-  if @area is some(area) {
-    // Trying the square first saves looking up the outings of uploads that are nowhere near.
-    if not area.meets(:square(upload.cell().square)) { return false }
-    if not area.meets(viewer.location_of(upload)) { return false }
-  }
 
+  // Trying the square and the species first saves working out the protection of most uploads.
+  if @area is some(area) and not area.meets(:square(upload.cell().square)) { return false }
   if @species is some(wanted) and species.likeness_of(species.key_of(upload.species)) != wanted {
     return false
   }
 
+  if @area is some(area) and not area.meets(viewer.location_of(upload)) { return false }
   if @outing is some(outing) and state.outings.outing_at(upload.cell()) != outing { return false }
   not @awaiting_confirmation or (upload.confirmed_by is none and viewer.is_protected(upload))
 }
