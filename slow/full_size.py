@@ -3,12 +3,25 @@
 
 Usage: slow/full_size.py PROGRAM
 """
-import datetime, http.client, json, os, socket, subprocess, sys, tempfile, time
+import datetime, http.client, json, os, random, socket, subprocess, sys, tempfile, time
 from concurrent.futures import ThreadPoolExecutor
+from urllib.parse import quote
 
 UPLOADS_EACH = 10_000
 CHAIN = 25_000  # Two of these hold as many reports as one member can ever make.
 PASSWORD = "a long password"
+
+KINDS = """Lesser Greater Common Northern Southern Spotted Black-throated Red-necked White-tailed Little
+Great Eurasian Pallid Golden Grey Crested Rüppell's Marsh Wood Rock Long-eared Short-toed Arctic Alpine
+Yellow-billed""".split()
+RARE = """Harrier Eagle Warbler Owl Falcon Sandpiper Plover Grebe Diver Tern Bunting Finch Pipit Lark
+Heron Crake Kite Shrike Swift Petrel""".split()
+
+
+def long_name(i):
+    """A Robin's name of 120 characters, which no other has, and in which many listed names begin."""
+    return " ".join([f"Robin {i}", *random.Random(i).sample(KINDS, 20)])[:120]
+
 
 with socket.socket() as probe:
     probe.bind(("127.0.0.1", 0))
@@ -41,7 +54,7 @@ def join(name):
 
 def upload(token, hour, north=54.15, east=-2.55, species="Robin", status=201):
     at = datetime.datetime(2010, 1, 1) + datetime.timedelta(hours=hour)
-    query = f"species={species}&seen_at={at.isoformat()}Z&latitude={north}&longitude={east}"
+    query = f"species={quote(species)}&seen_at={at.isoformat()}Z&latitude={north}&longitude={east}"
     return call(token, "POST", f"/uploads?{query}", b"photo", status).get("id")
 
 
@@ -56,11 +69,11 @@ def check(server):
 
     # Half of the uploads make two long outings, with a gap between them. The rest are scattered.
     def linked(i):
-        return upload(members[i // UPLOADS_EACH], 2 * (i + (i >= CHAIN)))
+        return upload(members[i // UPLOADS_EACH], 2 * (i + (i >= CHAIN)), species=long_name(i))
 
     def scattered(i):
         north, east = 50 + i % 89 / 11, -5 + i % 97 / 17
-        return upload(members[5 + i // UPLOADS_EACH], -10 - i, north, east)
+        return upload(members[5 + i // UPLOADS_EACH], -10 - i, north, east, long_name(2 * CHAIN + i))
 
     chain = timed("50,000 uploads in two outings", lambda: fill(2 * CHAIN, linked))
     timed("50,000 scattered uploads", lambda: fill(5 * UPLOADS_EACH, scattered))
@@ -70,17 +83,24 @@ def check(server):
         return call(bo, "GET", f"/uploads/{id}")["location"]["precision"]
 
     all_year = {"seasons": [{"from": "01-01", "to": "12-31"}]}
-    call(boss, "PUT", "/sensitive-species/Osprey", all_year)
+    for name in ["Osprey"] + [f"{kind} {bird}" for kind in KINDS for bird in RARE]:
+        call(boss, "PUT", f"/sensitive-species/{quote(name)}", all_year)
     timed("reidentify", lambda: call(boss, "PATCH", f"/uploads/{chain[0]}", {"species": "Osprey"}, 204))
     assert precision(chain[CHAIN - 1]) == "square" and precision(chain[-1]) == "exact"
     timed("join the two outings", lambda: upload(bo, 2 * CHAIN))
     assert timed("show an upload in that outing", lambda: precision(chain[-1])) == "square"
-    timed("list every upload's species", lambda: call(boss, "PUT", "/sensitive-species/Robin", all_year))
 
     near = "near_latitude=54&near_longitude=-2"
+    far = "near_latitude=0&near_longitude=178"  # From here, no row of squares can be skipped.
     world = "south=-90&west=-180&north=90&east=180"
-    for query in ["limit=200", "south=0&west=0&north=1&east=1", near, f"{near}&{world}&species=Dodo"]:
-        timed(f"search {query}", lambda: call(bo, "GET", f"/uploads?{query}"))
+
+    def search():
+        for query in ["limit=200", "south=0&west=0&north=1&east=1", near, far, f"{near}&{world}&species=Dodo"]:
+            timed(f"search {query}", lambda: call(bo, "GET", f"/uploads?{query}"))
+
+    search()
+    timed("list every upload's species", lambda: call(boss, "PUT", "/sensitive-species/Robin", all_year))
+    search()
 
     call(boss, "DELETE", "/sensitive-species/Robin", status=204)
     call(boss, "PATCH", f"/uploads/{chain[0]}", {"species": "Robin"}, 204)
