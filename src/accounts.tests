@@ -13,6 +13,20 @@ test "an old session needs the password to delete the account" {
   })
 }
 
+test "the last admin can't leave, and a moderator can" {
+  with_server(() => {
+    (boss, _) = (admin(), sign_up("bo"))
+    id = post(boss, "Robin")
+    refused = boss.delete("/me")
+    expect refused.status() == 409 and refused.text_at("error") == "last_admin"
+    wait(1m)
+    expect boss.get("/uploads/{id}").status() == 200
+
+    expect boss.put("/moderators/bo", "").status() == 204
+    expect forum.log_in("bo").delete("/me").status() == 204
+  })
+}
+
 test "only an admin appoints and dismisses moderators" {
   with_server(() => {
     (boss, mo, ann) = (admin(), moderator(), sign_up("ann"))
