@@ -1,5 +1,5 @@
 import tasks
-import server/scenarios { day, wait }
+import server/scenarios { day, start, wait }
 import ./forum { admin, list_species, moderator, post, sign_up, with_forum, with_server }
 
 with scenarios
@@ -24,6 +24,57 @@ test "the last admin can't leave, and a moderator can" {
 
     expect boss.put("/moderators/bo", "").status() == 204
     expect forum.log_in("bo").delete("/me").status() == 204
+  })
+}
+
+fn add_admin(name: Str) {
+  start(["ADMIN_NAME={name}", "ADMIN_PASSWORD={name} password"])
+}
+
+test "an admin may leave while another remains" {
+  with_server(() => {
+    add_admin("deputy")
+    expect admin().delete("/me").status() == 204
+    refused = forum.log_in("deputy").delete("/me")
+    expect refused.status() == 409 and refused.text_at("error") == "last_admin"
+  })
+}
+
+test "of two admins who leave at the same time, one stays" {
+  with_server(() => {
+    add_admin("deputy")
+    (admins, _) = ([admin(), forum.log_in("deputy")], sign_up("ann"))
+    statuses = simulate(only: [], () => tasks.map_index(2, i => admins[i].delete("/me").status()))
+    expect statuses.sorted() == [204, 409]
+    expect admins[if statuses[0] == 409 { 0 } else { 1 }].put("/moderators/ann", "").status() == 204
+  })
+}
+
+type Person = boss | deputy | mo | ann
+type Step = leaves(Person) | appoints(Person, Person) | dismisses(Person, Person)
+type Steps = List<Step> where it.size <= 8
+
+test "whoever leaves, appoints or dismisses, someone can still choose moderators" (steps: Steps) {
+  set_time_limit(2m)
+  with_server(() => {
+    add_admin("deputy")
+    clients = [admin(), forum.log_in("deputy"), moderator(), sign_up("ann")]
+    _ = sign_up("bo")
+    var present: List<Person> = Person.all
+    for step in steps + Person.all.map(person => Step.leaves(person)) {
+      match step {
+        :leaves(person) => if present.has(person) {
+          admins = present.filter(other => other is :boss | :deputy)
+          status = clients[Int(person)].delete("/me").status()
+          expect status == if admins == [person] { 409 } else { 204 }
+          if status == 204 { present.retain(other => other != person) }
+        }
+        :appoints(by, whom) => _ = clients[Int(by)].put("/moderators/{whom.name}", "")
+        :dismisses(by, whom) => _ = clients[Int(by)].delete("/moderators/{whom.name}")
+      }
+
+      expect clients.any(client => client.put("/moderators/bo", "").status() == 204)
+    }
   })
 }
 

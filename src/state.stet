@@ -11,6 +11,13 @@ import ./species { Listings }
 pub const moderator_role = 1
 pub const admin_role = 2
 
+// Whether there's an admin, as this change has left the members so far. It only has to look through
+// them all if the change isn't for someone who's still an admin.
+pub fn has_admin(tx: Tx) -> Bool {
+  (tx.members.get(tx.user_id) is some(caller) and caller.role >= admin_role)
+    or tx.members.list().items.any(member => member.role >= admin_role)
+}
+
 pub data UploadIndexes {
   uploader: store.Index<Text>,
   row: store.Index<geo.Row>,
@@ -203,6 +210,9 @@ pub State is saved_state.Stored {
     })
 
     tx.guard_rule("an outing knows of each of its birds", all_reported and still_reported)
+
+    // Only a change that an admin makes can remove one. package.stet rules out the other ways.
+    tx.guard_rule("a forum keeps an admin", tx.role < admin_role or has_admin(tx))
 
     if not tx.skips_proof {
       proved require if before.outings.is_linked() { outings.is_linked() }

@@ -96,3 +96,10 @@ test "only a moderator confirms a file, in their own name" {
   expect broken_rule("mo", state => confirm_as(edit state, "max")) == rule
   expect broken_rule("ann", state => confirm_as(edit state, each("ann", "mo"))) == rule
 }
+
+// A fake Tx has no members, so it's as if the change had removed them all.
+test "a forum keeps an admin" {
+  var tx = saved_state.fake_tx("boss", Moment.epoch(), admin_role)
+  saved_state.run_rules(State {}, State {}, edit tx)
+  expect tx.broken_rule.map(broken => "{broken.text()}") == "a forum keeps an admin"
+}
