@@ -143,7 +143,14 @@ fn Outings.sensitive_species_in(self, edit matcher: Matcher, cell: Cell) -> List
   reported = keys.map(((_, key)) => key)
   prove every key: species.Key { reported.has(key) == (@reports.row((cell, key)) is not none) }
   var found = List<species.Key>()
-  for key in reported { found.append(matcher.listed_as(key, cell.hour)) }
+  for done, key in reported {
+    invariant found.is_empty() == every earlier in reported[..done] {
+      not species.is_sensitive(matcher.listings, earlier, cell.hour)
+    }
+
+    found.append(matcher.listed_as(key, cell.hour))
+  }
+
   found
 }
 

@@ -135,43 +135,186 @@ fn Listing.covers(self, hour: Hour) -> Bool {
   @seasons.any(season => season.has(west) or season.has(utc) or season.has(east))
 }
 
-// A listed name matches wherever it occurs in a bird's, unless it has under three characters.
-spec fn matches(listed: Likeness, name: Likeness) -> Bool {
-  size = listed.chars.size
-  if size < 3 { return name == listed }
-  any start in 0..=name.chars.size - size { name.chars[start..start + size] == listed.chars }
+// A listed name matches wherever it occurs in a bird's, but one of under three characters has to be
+// all of it.
+spec fn matches_at(listed: Likeness, name: Likeness, start: Int) -> Bool {
+  end = start + listed.chars.size
+  0 <= start
+    and end <= name.chars.size
+    and name.chars[start..end] == listed.chars
+    and (listed.chars.size >= 3 or listed.chars.size == name.chars.size)
 }
 
-// Whether there's a listing under `listed` that matches this bird's name, and covers this hour.
-spec fn is_listed_as(listings: Listings, listed: Key, key: Key, hour: Hour) -> Bool {
+// Whether there's a listing under `listed` that covers this hour, and matches the name at `start`.
+spec fn is_listed_at(
+  listings: Listings,
+  listed: Key,
+  name: Likeness,
+  start: Int,
+  hour: Hour,
+) -> Bool {
   listings.row(listed) is some(listing)
     and likeness_of(listed) returns _
-    and likeness_of(key) returns _
-    and matches(likeness_of(listed), likeness_of(key))
+    and matches_at(likeness_of(listed), name, start)
     and listing.covers(hour)
+}
+
+spec fn is_listed_as(listings: Listings, listed: Key, key: Key, hour: Hour) -> Bool {
+  likeness_of(key) returns _ and any start in 0..likeness_of(key).chars.size + 1 {
+    is_listed_at(listings, listed, likeness_of(key), start, hour)
+  }
 }
 
 pub spec fn is_sensitive(listings: Listings, key: Key, hour: Hour) -> Bool {
   any listed: Key { is_listed_as(listings, listed, key, hour) }
 }
 
+// Nothing that's added around a listed name of three or more characters takes its protection away.
+pub proof fn additions_keep_protection(
+  listings: Listings,
+  listed: Key,
+  key: Key,
+  hour: Hour,
+  before: [Char],
+  after: [Char],
+) {
+  claim if listings.row(listed) is some(listing)
+      and listing.covers(hour)
+      and likeness_of(listed) returns part
+      and likeness_of(key) returns name
+      and part.chars.size >= 3
+      and name.chars == before + part.chars + after {
+    is_sensitive(listings, key, hour)
+  }
+
+  if likeness_of(listed) returns part and likeness_of(key) returns name {
+    prove if part.chars.size >= 3 and name.chars == before + part.chars + after {
+      matches_at(part, name, before.size)
+    }
+
+    prove if is_listed_at(listings, listed, name, before.size, hour) {
+      is_listed_as(listings, listed, key, hour)
+    }
+  }
+}
+
 // The listings that have one opening, by their likeness, and the sizes of those likenesses.
 data Group { listed: Map<List<Char>, List<(Key, Listing)>>, sizes: List<Size> }
 
+spec fn Group.has(self, chars: List<Char>, key: Key, listing: Listing) -> Bool {
+  @listed.get(chars) is some(rows) and rows.has((key, listing))
+}
+
+spec fn Group.is_true_to(self, listings: Listings, opening: Opening) -> Bool {
+  (every chars, _ in @listed { @sizes.has(chars.size) })
+    and every chars: List<Char>, key: Key, listing: Listing {
+      @has(chars, key, listing)
+        == (listings.row(key) == listing
+          and likeness_of(key) returns _
+          and likeness_of(key).chars == chars
+          and likeness_of(key).opening_at(0) == opening)
+    }
+}
+
 fn group_of(listings: Listings, opening: Opening) -> Group {
+  claim result.is_true_to(listings, opening)
+
   var group = Group { listed: Map(), sizes: [] }
-  for (key, listing) in listings.all_with_key(it => it.opening, opening).to_list() {
-    chars = likeness_of(key).chars
-    group.sizes.push_unique(chars.size)
-    group.listed.get_or_insert(chars, []).push((key, listing))
+  rows = listings.all_with_key(it => it.opening, opening).to_list()
+  for done, (key, listing) in rows {
+    invariant every chars, _ in group.listed { group.sizes.has(chars.size) }
+    invariant every row in rows[..done] { likeness_of(row.0) returns _ }
+    invariant every chars: List<Char>, other: Key, its: Listing {
+      group.has(chars, other, its)
+        == (rows[..done].has((other, its))
+          and likeness_of(other) returns _
+          and likeness_of(other).chars == chars)
+    }
+
+    likeness = likeness_of(key)
+    group.sizes.push_unique(likeness.chars.size)
+    group.listed.get_or_insert(likeness.chars, []).push((key, listing))
   }
 
   group
 }
 
+spec fn Group.protects(
+  self,
+  listed: Key,
+  name: Likeness,
+  start: Int,
+  size: Int,
+  hour: Hour,
+) -> Bool {
+  0 <= start
+    and 0 <= size
+    and start + size <= name.chars.size
+    and (size >= 3 or size == name.chars.size)
+    and @listed.get(name.chars[start..start + size]) is some(rows)
+    and any row in rows { row.0 == listed and row.1.covers(hour) }
+}
+
+// Adds the listings that match the name at `start`, and cover this hour.
+fn Group.add_matches(self, name: Likeness, start: Size, hour: Hour, edit found: List<Key>) {
+  claim every listed: Key {
+    found.has(listed)
+      == ((old found).has(listed)
+        or any size in @sizes { @protects(listed, name, start, size, hour) })
+  }
+
+  for done, size in @sizes {
+    invariant every listed: Key {
+      found.has(listed)
+        == ((old found).has(listed)
+          or any earlier in @sizes[..done] { @protects(listed, name, start, earlier, hour) })
+    }
+
+    if start + size > name.chars.size or (size < 3 and size != name.chars.size) { continue }
+    rows = @listed.get(name.chars[start..start + size]) else continue
+    spec before = found
+    for tried, (key, listing) in rows {
+      invariant every listed: Key {
+        found.has(listed)
+          == (before.has(listed)
+            or any row in rows[..tried] { row.0 == listed and row.1.covers(hour) })
+      }
+
+      if listing.covers(hour) { found.push_unique(key) }
+    }
+  }
+}
+
+proof fn same_opening(listed: Likeness, name: Likeness, start: Size) {
+  claim if matches_at(listed, name, start) { listed.opening_at(0) == name.opening_at(start) }
+}
+
+proof fn group_has_the_matches(
+  group: Group,
+  listings: Listings,
+  listed: Key,
+  name: Likeness,
+  start: Size,
+  hour: Hour,
+) {
+  require group.is_true_to(listings, name.opening_at(start))
+  claim is_listed_at(listings, listed, name, start, hour)
+    == any size in group.sizes { group.protects(listed, name, start, size, hour) }
+
+  if listings.row(listed) is some(listing) and likeness_of(listed) returns likeness {
+    same_opening(likeness, name, start)
+    prove if is_listed_at(listings, listed, name, start, hour) {
+      group.has(likeness.chars, listed, listing)
+        and group.sizes.has(likeness.chars.size)
+        and group.protects(listed, name, start, likeness.chars.size, hour)
+    }
+  }
+}
+
 // Finds the listings that protect a bird. A search may ask about every bird in the forum, and a
 // lookup in the store for each letter of each name would take seconds, so `known` keeps them.
 pub type Matcher { pub readonly listings: read Listings, known: Map<Opening, Group> = Map() }
+  claim every opening, group in @known { group.is_true_to(@listings, opening) }
 
 pub fn Matcher.new(listings: Listings) -> Matcher { Matcher { listings } }
 
@@ -186,14 +329,22 @@ pub fn Matcher.listed_as(edit self, key: Key, hour: Hour) -> List<Key> {
   name = likeness_of(key)
   var found = List<Key>()
   for start in 0..name.chars.size + 1 {
+    invariant every opening, group in @known { group.is_true_to(@listings, opening) }
+    invariant every listed: Key {
+      found.has(listed)
+        == any earlier in 0..start { is_listed_at(@listings, listed, name, earlier, hour) }
+    }
+
     opening = name.opening_at(start)
     group = @known.get_or_insert_by(opening, () => group_of(@listings, opening))
-    for size in group.sizes {
-      if start + size > name.chars.size or (size < 3 and size != name.chars.size) { continue }
-      for (listed, listing) in group.listed.get(name.chars[start..start + size]) else continue {
-        if listing.covers(hour) { found.push_unique(listed) }
-      }
+    prove every listed: Key {
+      is_listed_at(@listings, listed, name, start, hour)
+        == any size in group.sizes { group.protects(listed, name, start, size, hour) }
+    } by {
+      group_has_the_matches(group, @listings, listed, name, start, hour)
     }
+
+    group.add_matches(name, start, hour, edit found)
   }
 
   found
