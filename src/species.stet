@@ -191,10 +191,6 @@ pub proof fn additions_keep_protection(
     prove if part.chars.size >= 3 and name.chars == before + part.chars + after {
       matches_at(part, name, before.size)
     }
-
-    prove if is_listed_at(listings, listed, name, before.size, hour) {
-      is_listed_as(listings, listed, key, hour)
-    }
   }
 }
 
@@ -285,10 +281,6 @@ fn Group.add_matches(self, name: Likeness, start: Size, hour: Hour, edit found: 
   }
 }
 
-proof fn same_opening(listed: Likeness, name: Likeness, start: Size) {
-  claim if matches_at(listed, name, start) { listed.opening_at(0) == name.opening_at(start) }
-}
-
 proof fn group_has_the_matches(
   group: Group,
   listings: Listings,
@@ -302,7 +294,6 @@ proof fn group_has_the_matches(
     == any size in group.sizes { group.protects(listed, name, start, size, hour) }
 
   if listings.row(listed) is some(listing) and likeness_of(listed) returns likeness {
-    same_opening(likeness, name, start)
     prove if is_listed_at(listings, listed, name, start, hour) {
       group.has(likeness.chars, listed, listing)
         and group.sizes.has(likeness.chars.size)
