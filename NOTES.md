@@ -1,31 +1,7 @@
 # Notes
 
 ## Open questions about the spec
-- **How close is "close", and whose uploads are linked?** Anyone's, since a companion's photo gives
-  a nest away as well as the finder's does. Closeness goes by coarse squares and not by metres.
-  Otherwise someone with two accounts could post decoys, see which get blurred, and home in on the
-  nest. The price is that an outing reaches into the neighbouring squares, and further along a chain.
-- **Does "the strictest protection" mean that there are grades?** The spec names one coarse square,
-  so an outing is either open or protected, and one sensitive bird protects all of it.
-- **When does protection end?** The spec doesn't say. Here only a moderator can end it. Deleting or
-  reidentifying the rare bird doesn't, since those who saw it listed could then read its location
-  off the rest of the outing.
-- **What about the time before an outing is protected?** A Robin is shown exactly until the Hen
-  Harrier beside it is uploaded, reidentified or listed, and nothing can take back what was seen by
-  then. The spec has no delay before an upload is shown, so there's none here.
-- **Is there a list of all species?** The spec has none, so a species is free text. "Hen Harrier
-  (female)", a misspelling or a Latin name isn't protected by a listing of "Hen Harrier" until
-  someone reidentifies it or lists that name too. Nor is the text ever hidden, so "Robin at Mill
-  Farm" gives its outing away.
-- **Should a known nest be protected outside its outing?** The spec protects outings, in season. So
-  a Robin at the same nest three hours later is shown exactly, and so is the Hen Harrier itself two
-  days before its season.
-- **How is a vandal stopped?** Anyone may join, and nobody can remove another member. With a chain of
-  false uploads, one member can join many outings and blur them all. Fifteen accounts can make an
-  outing of 150,000 uploads, which is too large to reassess: each try holds up other writers for
-  10 s, and then gets 422. The cure would be invitations or bans, which the spec doesn't have.
-- **May the last admin leave?** They can, and then nobody can appoint or dismiss a moderator until the
-  server is started with a new `ADMIN_NAME`.
+None.
 
 ## Rules that must always hold
 1. Other members never learn where a protected upload was made more finely than its coarse square:
@@ -37,19 +13,31 @@
 5. Only a moderator can end an outing's protection.
 6. Only its uploader or a moderator can change or delete an upload.
 7. An upload that was accepted isn't lost, even in a crash, and a retry doesn't save it twice.
+8. Adding words or letters before or after a listed name of three or more characters never takes its
+   protection away.
+9. A forum that has an admin is never left without one.
 
 ## Other rules
 - Two uploads are close if their squares are the same or touch, and their hours in UTC differ by at
-  most two. So two hours apart is always close enough, and three hours never is.
-- Squares get narrower toward the poles: 6.5 km wide at 54°, and 2 km at 80°.
+  most two, whoever made them. So two hours apart is always close enough, and three hours never is.
+  Going by metres would let someone home in on a nest by seeing which decoys get blurred.
+- That holds at every latitude, though squares get narrower toward the poles: 6.5 km wide at 54°,
+  and 2 km at 80°.
+- There's one grade of protection: an outing is either open or protected.
+- Protection is for outings, in season, and a place isn't protected in itself. A Robin at the same
+  nest three hours later is shown exactly, and so is a Hen Harrier two days before its season.
+- An upload is shown with no delay. So a Robin is shown exactly until the Hen Harrier beside it is
+  uploaded, reidentified or listed.
+- There's no fixed list of species, and the text of a name is never hidden, even "Robin at Mill Farm".
 - A season goes by when the bird was seen, so its outing stays protected after the season ends. It
   includes both of its days, in any time zone, and may run over the new year.
-- A bird is matched to a listing or a search by its name's letters and digits. Case, accents,
-  apostrophes and vowel signs are ignored, so a common bird whose name differs from a listed one
-  only in those is protected too.
-- A listing is replaced or removed by its own name, ignoring case, spaces and punctuation. A name
-  that differs from a listed one only in vowel signs or other separate marks can't be listed beside
-  it (409 `similar_name`). Add its seasons to that listing, which protects both.
+- A name's length, for matching a listing, is counted in the letters and digits that are compared.
+  So "ʻIo" and "तोता" have two. A Korean syllable counts as the two or three letters that it's made of.
+- A search's `species` is compared in the same way as a listing, but with the whole name.
+- A listing is replaced or removed only by its own name, ignoring case, spaces and punctuation. One
+  listed name may contain another. A name that differs from a listed one only in vowel signs or other
+  separate marks can't be listed beside it (409 `similar_name`). Add its seasons to that listing,
+  which protects both.
 - A name to be listed goes in the path, with a slash as `%2F`. A control character, or a `.` or `..`
   as a whole part between slashes, gets 400. List the name without it, which protects the same birds.
 - An outing remembers every species that was reported in it, by square and hour but not by member.
@@ -58,6 +46,8 @@
 - Removing a listing, or narrowing its seasons, at once opens the outings that only it protected.
 - A protected upload's species, time and uploader are shown to every member. Nothing is shown to
   someone who isn't signed in, but anyone may join.
+- There are no bans or invitations. With a chain of false uploads, a vandal can join many outings and
+  blur them all, and with enough accounts can make one that's too large to reassess.
 - A blurred upload is found by any area that overlaps its square, and its distance is to the
   square's centre. Uploads at the same distance come oldest first.
 - An upload's file, time and place can't be edited: delete it and upload again. A confirmation is
