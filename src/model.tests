@@ -150,7 +150,7 @@ test "the server agrees with a plain model" (opening: [Sighting; 4], steps: Step
   set_time_limit(5m)
   with_forum((mo, ann, bo) => {
     clients = [ann, bo, mo]
-    var model = Model {}
+    var model = Model { listed: [:hen_harrier] }  // `with_forum` has listed it.
     model.take_step(clients, :list(:harrier, true))
     for sighting in opening { model.take_step(clients, :upload(sighting)) }
     for step in steps {
