@@ -7,7 +7,7 @@ None.
 1. Other members never learn where a protected upload was made more finely than its coarse square:
    not from a reply, a search, a sort, or uploads of their own.
 2. One sensitive bird protects its whole outing, from the moment that it's uploaded, reidentified
-   or listed.
+   or listed, and whether it's a draft or published.
 3. Other members can't download a protected file until a moderator has confirmed that very file.
 4. A given point always falls in the same square, and that square contains it.
 5. Only a moderator can end an outing's protection.
@@ -16,6 +16,9 @@ None.
 8. Adding words or letters before or after a listed name of three or more characters never takes its
    protection away.
 9. A forum that has an admin is never left without one.
+10. Other members never get a draft, its id or its file from any route, page or cursor until its own
+    uploader publishes it.
+11. A publication is all or nothing, even in a crash, and nobody ever sees it half done.
 
 ## Other rules
 - Two uploads are close if their squares are the same or touch, and their hours in UTC differ by at
@@ -26,8 +29,13 @@ None.
 - There's one grade of protection: an outing is either open or protected.
 - Protection is for outings, in season, and a place isn't protected in itself. A Robin at the same
   nest three hours later is shown exactly, and so is a Hen Harrier two days before its season.
-- An upload is shown with no delay. So a Robin is shown exactly until the Hen Harrier beside it is
-  uploaded, reidentified or listed.
+- An upload is shown as soon as it's published, which `POST /uploads` does at once, whatever drafts
+  there are. So such a Robin is shown exactly until the Hen Harrier beside it is uploaded,
+  reidentified or listed.
+- A draft's `species` may be left out, but an empty one gets 400, as for any upload. Naming a draft
+  counts as a reidentification.
+- An unnamed draft links an outing like any other upload, and matches no listing.
+- Publishing doesn't wait for drafts that are still being sent. Only those that are stored count.
 - There's no fixed list of species, and the text of a name is never hidden, even "Robin at Mill Farm".
 - A season goes by when the bird was seen, so its outing stays protected after the season ends. It
   includes both of its days, in any time zone, and may run over the new year.
@@ -44,15 +52,16 @@ None.
   That outlasts a deletion, a reidentification and a member's leaving, until a moderator reassesses
   the outing. A listing that's added later applies to those reports too.
 - Removing a listing, or narrowing its seasons, at once opens the outings that only it protected.
-- A protected upload's species, time and uploader are shown to every member. Nothing is shown to
-  someone who isn't signed in, but anyone may join.
+- Once it's published, a protected upload's species, time and uploader are shown to every member.
+  Nothing is shown to someone who isn't signed in, but anyone may join.
 - There are no bans or invitations. With a chain of false uploads, a vandal can join many outings and
   blur them all, and with enough accounts can make one that's too large to reassess.
 - A blurred upload is found by any area that overlaps its square, and its distance is to the
-  square's centre. Uploads at the same distance come oldest first.
+  square's centre. Uploads at the same distance come in the order in which they were uploaded.
 - An upload's file, time and place can't be edited: delete it and upload again. A confirmation is
   for one file, lasts through a reidentification, and doesn't reveal the stated point.
 - Coordinates are rounded to six places. A sighting can't be before 1800, or over a day ahead.
 - A file may be of any type, from 1 byte to 100 MB. A member may keep 10,000 uploads and 10 GB, and
   make 50,000 uploads and reidentifications in all. That last limit doesn't count a moderator's, or
-  a reidentification that makes a bird sensitive when it wasn't.
+  a reidentification that makes a bird sensitive when it wasn't. Drafts count as uploads, and
+  publishing them counts toward nothing.
