@@ -13,11 +13,14 @@ import ./state { moderator_role, State }
 
 pub data Attachment { file: attachments.File, media_type: Text }
 
+pub type Stage = draft | published_at_once
+
 pub type Upload {
   pub readonly uploader: Text,
   pub species: species.Name,
   pub readonly seen_at: SeenAt,
   pub confirmed_by: Text? = none,  // the moderator who found no location in the file
+  pub readonly stage: Stage = :published_at_once,
   point: Point,
   attachment: Attachment,
 }
@@ -30,11 +33,18 @@ pub fn Upload.new(
   seen_at: SeenAt,
   point: Point,
   attachment: Attachment,
+  stage: Stage = :published_at_once,
 ) -> Upload {
-  Upload { uploader, species: name, seen_at, point, attachment }
+  Upload { uploader, species: name, seen_at, stage, point, attachment }
 }
 
-// Any member may know this.
+pub fn Upload.is_draft(self) -> Bool { @stage is :draft }
+
+fn Upload.is_visible_to(self, user_id: Str, is_moderator: Bool) -> Bool {
+  not @is_draft() or is_moderator or user_id == @uploader
+}
+
+// Any member who can see the upload may know this.
 pub fn Upload.cell(self) -> Cell {
   claim geo.is_inside(@point, result.square)
   claim result.hour * 3600 <= @seen_at.seconds() < (result.hour + 1) * 3600
@@ -54,6 +64,7 @@ pub spec fn Upload.differs_only_in_secrets(self, other: Upload) -> Bool {
     and @species == other.species
     and @seen_at == other.seen_at
     and @confirmed_by == other.confirmed_by
+    and @stage == other.stage
     and @point.square() == other.point.square()
     and (@confirmed_by is none or identical(@attachment, other.attachment))
 }
@@ -100,6 +111,8 @@ pub fn viewer_for(state: State, caller: http.SignedIn<Text>) -> Viewer {
 }
 
 fn Viewer.is_trusted_with(self, upload: Upload) -> Bool { @is_moderator or @id == upload.uploader }
+
+pub fn Viewer.can_see(self, upload: Upload) -> Bool { upload.is_visible_to(@id, @is_moderator) }
 
 pub fn Viewer.is_protected(edit self, upload: Upload) -> Bool {
   claim result == (old self).state.outings.protects((old self).state.listings, upload.cell())
@@ -158,6 +171,16 @@ pub proof fn a_sensitive_bird_protects_its_outing(state: State, bird_id: Text, o
   }
 }
 
+// Returns the upload. A draft that this member can't see gets the same 404 as an unknown id.
+pub fn visible_upload(state: State, user_id: Str, role: Int, id: Str) -> Upload {
+  if state.uploads.get(id) is some(upload)
+      and upload.is_visible_to(user_id, role >= moderator_role) {
+    return upload
+  }
+
+  fail error.not_found()
+}
+
 // Returns the upload, if the change is for someone who may edit or delete it.
 pub fn upload_to_change(state: State, tx: Tx, id: Str) -> Upload {
   claim succeeds
@@ -165,7 +188,7 @@ pub fn upload_to_change(state: State, tx: Tx, id: Str) -> Upload {
       and (tx.role >= moderator_role or tx.user_id == stored.uploader))
   claim if succeeds { state.uploads.row(id) == result }
 
-  upload = error.found(state.uploads.get(id))
+  upload = visible_upload(state, tx.user_id, tx.role, id)
   if tx.role < moderator_role and tx.user_id != upload.uploader {
     fail error.forbidden("only its uploader or a moderator can change an upload")
   }

@@ -42,14 +42,40 @@ pub fn try_post(
   seen_at: Str = in_season,
   file: Str = "a photo",
 ) -> Reply {
+  client.post("/uploads?{sighting_query(species, place, seen_at)}", file, :text)
+}
+
+pub fn try_draft(
+  client: TestClient,
+  species: Str,
+  place: Str = nest,
+  seen_at: Str = in_season,
+  file: Str = "a photo",
+) -> Reply {
+  client.post("/drafts?{sighting_query(species, place, seen_at)}", file, :text)
+}
+
+fn sighting_query(species: Str, place: Str, seen_at: Str) -> Text {
   (latitude, longitude) = place.cut(',')
   at = "latitude={latitude}&longitude={longitude else ""}"
-  client.post("/uploads?species={species.percent_encode()}&seen_at={seen_at}&{at}", file, :text)
+  "species={species.percent_encode()}&seen_at={seen_at}&{at}"
 }
 
 // Makes an upload, and returns its id.
 pub fn post(client: TestClient, species: Str, place: Str = nest, seen_at: Str = in_season) -> Text {
-  reply = try_post(client, species, place, seen_at)
+  id_of(try_post(client, species, place, seen_at))
+}
+
+pub fn draft(
+  client: TestClient,
+  species: Str,
+  place: Str = nest,
+  seen_at: Str = in_season,
+) -> Text {
+  id_of(try_draft(client, species, place, seen_at))
+}
+
+fn id_of(reply: Reply) -> Text {
   expect reply.status() == 201
   reply.text_at("id")
 }
@@ -83,9 +109,17 @@ pub fn identify(client: TestClient, id: Str, species: Str) -> Reply {
 
 // Follows the pages of a search to its end, two uploads at a time, and returns their ids.
 pub fn found(client: TestClient, query: Str) -> List<Text> {
+  all_pages(client, "/uploads?limit=2&{query}")
+}
+
+pub fn drafts_found(client: TestClient, query: Str = "") -> List<Text> {
+  all_pages(client, "/drafts?limit=2&{query}")
+}
+
+pub fn all_pages(client: TestClient, search: Str) -> List<Text> {
   var ids = List<Text>(), cursor = ""
   loop {
-    reply = client.get("/uploads?limit=2&{query}&cursor={cursor.percent_encode()}")
+    reply = client.get("{search}&cursor={cursor.percent_encode()}")
     for i in 0..reply.int_at("uploads.size") { ids.push(reply.text_at("uploads.{i}.id")) }
     if not reply.body.contains("\"next\"") { return ids }
     cursor = reply.text_at("next")

@@ -5,7 +5,7 @@ import server/request_search
 import server/scenarios { Reply, TestClient, anonymous }
 import server/two_worlds
 import ./forum {
-  admin, identify, list_species, log_in, post, precision, sign_up, try_post, with_forum,
+  admin, draft, identify, list_species, log_in, post, precision, sign_up, try_post, with_forum,
   with_server,
 }
 
@@ -82,6 +82,8 @@ fn set_up_member(name: Str) -> Customer {
   _ = list_species(boss, "Hen Harrier")
   id = post(member, "Hen Harrier")
   _ = identify(member, post(member, "Robin"), "Wren")
+  _ = draft(member, "Dipper")
+  _ = member.get("/drafts?south=50&west=-5&north=60&east=0&near_latitude=54&near_longitude=-2")
   _ = boss.put("/uploads/{id}/confirmation", "")
   _ = boss.delete("/uploads/{id}/confirmation")
   _ = boss.post("/uploads/{id}/outing/reassessment", "")
@@ -101,7 +103,7 @@ fn set_up_member(name: Str) -> Customer {
 test "no member can change another's upload, get their protected file or act as a moderator" {
   set_time_limit(5m)
 
-  // Every member sees every upload, and the test above covers what those two routes hide.
+  // Every member sees every published upload, and the test above covers what those two routes hide.
   access_test.run(with_server, set_up_member, [
     :shared("GET /uploads"),
     :shared("GET /uploads/:id"),

@@ -1,5 +1,5 @@
-// The route for searching uploads. It gets each location from the Viewer, so it can't filter or
-// sort by one that the caller may not see.
+// The routes for searching published uploads, and drafts. They get each location from the Viewer,
+// so they can't filter or sort by one that the caller may not see.
 part search_privacy
 
 import error
@@ -15,7 +15,10 @@ import ./species
 import ./state { database, State }
 import ./views { UploadView }
 
-pub fn add_routes(edit router: http.Router<Text>) { router.read("GET /uploads", search) }
+pub fn add_routes(edit router: http.Router<Text>) {
+  router.read("GET /uploads", search)
+  router.read("GET /drafts", search_drafts)
+}
 
 type PageSize = Int where 1 <= it <= 200
 
@@ -46,6 +49,7 @@ fn Wanted.area(self) -> Area? {
 }
 
 data Filter {
+  is_draft: Bool,
   area: Area?,
   species: species.Likeness?,
   uploader: Text?,
@@ -53,18 +57,23 @@ data Filter {
   awaiting_confirmation: Bool,
 }
 
-fn Wanted.filter(self, state: State) -> Filter {
+fn Wanted.filter(self, state: State, caller: SignedIn<Text>, is_draft: Bool) -> Filter {
   Filter {
+    is_draft,
     area: @area(),
     species: @species.map(name => species.likeness_of(species.key_of(name))),
     uploader: @uploader,
-    outing: @outing_of.map(id => state.outing_of(id)),
+    outing: @outing_of.map(id => {
+      state.outings.outing_at(access.visible_upload(state, caller.id, caller.role, id).cell())
+    }),
     awaiting_confirmation: @awaiting_confirmation,
   }
 }
 
 spec fn Filter.matches(self, state: State, viewer: Viewer, upload: Upload) -> Bool {
-  (if @uploader is some(uploader) { upload.uploader == uploader })
+  upload.is_draft() == @is_draft
+    and viewer.can_see(upload)
+    and (if @uploader is some(uploader) { upload.uploader == uploader })
     and (if @area is some(area) { area.meets(viewer.visible_location(upload)) })
     and (if @species is some(wanted)
         and species.likeness_of(species.key_of(upload.species)) returns likeness {
@@ -79,6 +88,7 @@ spec fn Filter.matches(self, state: State, viewer: Viewer, upload: Upload) -> Bo
 fn Filter.passes(self, state: State, edit viewer: Viewer, upload: Upload) -> Bool {
   claim result == @matches(state, old viewer, upload)
 
+  if upload.is_draft() != @is_draft or not viewer.can_see(upload) { return false }
   if @uploader is some(uploader) and upload.uploader != uploader { return false }
 
   // Trying the square and the species first saves working out the protection of most uploads.
@@ -95,28 +105,33 @@ fn Filter.passes(self, state: State, edit viewer: Viewer, upload: Upload) -> Boo
 data UploadPage is Json { uploads: List<UploadView>, next: Text? }
 
 fn search(caller: SignedIn<Text>, request: Request, wanted: Wanted) -> UploadPage {
-  database.read(request, state => page_for(state, caller, wanted))
+  database.read(request, state => page_for(state, caller, wanted, is_draft: false))
+}
+
+fn search_drafts(caller: SignedIn<Text>, request: Request, wanted: Wanted) -> UploadPage {
+  database.read(request, state => page_for(state, caller, wanted, is_draft: true))
 }
 
 // search_privacy.stet's proof is about this, so put any new logic here and not in the handler.
-fn page_for(state: State, caller: SignedIn<Text>, wanted: Wanted) -> UploadPage {
-  match wanted.nearby(state) {
-    none => newest(state, caller, wanted)
+fn page_for(state: State, caller: SignedIn<Text>, wanted: Wanted, is_draft: Bool) -> UploadPage {
+  match wanted.nearby(state, caller, is_draft) {
+    none => newest(state, caller, wanted, is_draft)
     some(nearby) => nearest(state, caller, nearby, wanted.limit)
   }
 }
 
-fn newest(state: State, caller: SignedIn<Text>, wanted: Wanted) -> UploadPage {
+fn newest(state: State, caller: SignedIn<Text>, wanted: Wanted, is_draft: Bool) -> UploadPage {
   var viewer = access.viewer_for(state, caller)
-  filter = wanted.filter(state)
-  page = state.uploads.all().reversed().page(wanted.cursor, wanted.limit, (id, upload) => {
+  filter = wanted.filter(state, caller, is_draft)
+  in_order = state.uploads.all_by(it => it.order).under(is_draft).reversed()
+  page = in_order.page(wanted.cursor, wanted.limit, (id, upload) => {
     filter.entry_for(state, edit viewer, id, upload)
   })
 
   UploadPage { uploads: page.items, next: page.next }
 }
 
-// All that the store's paging learns of an upload, apart from its id.
+// All that the store's paging learns of an upload, apart from its id and its place in the order.
 fn Filter.entry_for(
   self,
   state: State,
@@ -134,14 +149,14 @@ fn Filter.entry_for(
 data Nearby { filter: Filter, origin: Point, after: Rank? }
 
 // Returns none if the search isn't sorted by distance.
-fn Wanted.nearby(self, state: State) -> Nearby? {
+fn Wanted.nearby(self, state: State, caller: SignedIn<Text>, is_draft: Bool) -> Nearby? {
   origin = match (@near_latitude, @near_longitude) {
     (none, none) => return none
     (some(north), some(east)) => Point.from_degrees(north, east)
     else => fail error.bad_request("near_latitude and near_longitude go together")
   }
 
-  filter = @filter(state)
+  filter = @filter(state, caller, is_draft)
   var after: Rank? = none
   if not @cursor.is_empty() {
     after = error.check_field("cursor", Rank.from_cursor(@cursor), "isn't from this search")
@@ -215,7 +230,7 @@ fn Nearby.offer_row(
     }
   }
 
-  for entry in state.uploads.all_with_key(it => it.row, row) {
+  for entry in state.uploads.all_with_key(it => it.row, (@filter.is_draft, row)) {
     invariant ranks.is_shortlist(best, count)
     invariant every rank in best { not _rest.rows_left().has(rank.id) }
     invariant every rank in best {

@@ -7,19 +7,20 @@ pub fn secrets_change_no_sort_by_distance(
   b: State,
   caller: SignedIn<Text>,
   wanted: Wanted,
+  is_draft: Bool,
 ) -> ProofOnly<Bool> fails nothing {
   proved require are_alike(a, b, caller)
   claim result
 
-  asked = outcome(() => wanted.nearby(a))
+  asked = outcome(() => wanted.nearby(a, caller, is_draft))
   if asked is :replied(none) { return proof_only(true) }  // The next proof is about those searches.
 
-  asked_in_b = outcome(() => wanted.nearby(b))
+  asked_in_b = outcome(() => wanted.nearby(b, caller, is_draft))
   prove identical(asked, asked_in_b)
   if asked is :replied(some(nearby)) { compare_nearest(a, b, caller, nearby, wanted.limit) }
 
-  in_a = outcome(() => page_for(a, caller, wanted))
-  in_b = outcome(() => page_for(b, caller, wanted))
+  in_a = outcome(() => page_for(a, caller, wanted, is_draft))
+  in_b = outcome(() => page_for(b, caller, wanted, is_draft))
   spec has_true_bounds = if asked is :replied(some(sorted)) { sorted.origin.has_true_row_bounds() }
   proof_only(if has_true_bounds { identical(in_a, in_b) })
 }
@@ -68,17 +69,25 @@ pub fn secrets_change_no_entry(
   b: State,
   caller: SignedIn<Text>,
   wanted: Wanted,
+  is_draft: Bool,
   id: Text,
 ) -> ProofOnly<Bool> fails nothing {
   proved require are_alike(a, b, caller)
   claim result
 
-  in_a = outcome(() => listed_entry(a, caller, wanted, id))
-  in_b = outcome(() => listed_entry(b, caller, wanted, id))
+  in_a = outcome(() => listed_entry(a, caller, wanted, is_draft, id))
+  in_b = outcome(() => listed_entry(b, caller, wanted, is_draft, id))
   proof_only(identical(in_a, in_b))
 }
 
-fn listed_entry(state: State, caller: SignedIn<Text>, wanted: Wanted, id: Str) -> UploadView? {
+fn listed_entry(
+  state: State,
+  caller: SignedIn<Text>,
+  wanted: Wanted,
+  is_draft: Bool,
+  id: Str,
+) -> UploadView? {
   var viewer = access.viewer_for(state, caller)
-  wanted.filter(state).entry_for(state, edit viewer, id, try state.uploads.get(id))
+  wanted.filter(state, caller, is_draft)
+    .entry_for(state, edit viewer, id, try state.uploads.get(id))
 }

@@ -18,16 +18,19 @@ pub fn has_admin(tx: Tx) -> Bool {
     or tx.members.list().items.any(member => member.role >= admin_role)
 }
 
+// `order` and `row` begin with whether it's a draft, so a search of one kind never walks the other.
 pub data UploadIndexes {
   uploader: store.Index<Text>,
-  row: store.Index<geo.Row>,
+  order: store.Index<(Bool, Text)>,
+  row: store.Index<(Bool, geo.Row)>,
   cell: store.Index<Cell>,
 }
 
 pub UploadIndexes is store.Indexes<Text, Upload> {
-  fn add_keys(edit self, _id: Text, upload: Upload) {
+  fn add_keys(edit self, id: Text, upload: Upload) {
     @uploader.add(upload.uploader)
-    @row.add(upload.cell().square.row)
+    @order.add((upload.is_draft(), id))
+    @row.add((upload.is_draft(), upload.cell().square.row))
     @cell.add(upload.cell())
   }
 }
@@ -63,7 +66,7 @@ fn State.is_reported(self, upload: Upload) -> Bool {
   @outings.has_report(upload.cell(), species.key_of(upload.species))
 }
 
-// Fails with 404 if there's no such upload.
+// Fails with 404 if there's no such upload. It finds any draft, so it's only for a moderator.
 pub fn State.outing_of(self, upload_id: Str) -> OutingId {
   @outings.outing_at(error.found(@uploads.get(upload_id)).cell())
 }

@@ -1,11 +1,11 @@
-// The routes for making, showing, reidentifying and deleting an upload.
+// The routes for making, showing, reidentifying and deleting an upload, which may be a draft.
 import error
 import json { Json }
 import server/attachments
 import server/http { Request, Response, SignedIn }
 import server/rules
 import server/verbs { Verbs }
-import ./access { Attachment, Upload }
+import ./access { Attachment, Stage, Upload }
 import ./geo { DegreesEast, DegreesNorth, Point }
 import ./hours { SeenAt }
 import ./quotas { max_file_bytes }
@@ -16,6 +16,7 @@ import ./views { UploadView }
 pub fn add_routes(edit router: http.Router<Text>) {
   router.with(http.Options { max_body: max_file_bytes, stream_body: true }, group => {
     group.write_stream("POST /uploads", create)
+    group.write_stream("POST /drafts", create_draft)
   })
 
   router.read("GET /uploads/:id", show)
@@ -34,8 +35,22 @@ data Sighting is http.Query {
 // large, and every other writer would have to wait for that.
 data NewUpload is Json { id: Text }
 
-// The body is the file.
 fn create(caller: SignedIn<Text>, edit out: http.Stream, request: Request, new: Sighting) {
+  receive(caller, edit out, request, new, :published_at_once)
+}
+
+fn create_draft(caller: SignedIn<Text>, edit out: http.Stream, request: Request, new: Sighting) {
+  receive(caller, edit out, request, new, :draft)
+}
+
+// The body is the file.
+fn receive(
+  caller: SignedIn<Text>,
+  edit out: http.Stream,
+  request: Request,
+  new: Sighting,
+  stage: Stage,
+) {
   // A day's grace allows for a camera that's set to the wrong time zone.
   error.check(new.seen_at <= Clock.now() + 24h, "seen_at can't be in the future")
   media_type: Text = request.header("content-type") else "application/octet-stream"
@@ -58,8 +73,8 @@ fn create(caller: SignedIn<Text>, edit out: http.Stream, request: Request, new: 
       quotas.count_report(edit state, tx)
       id = tx.new_id()
       if state.uploads.has(id) { panic("a new id is never in use") }
-      upload = Upload(tx.user_id, new.species, new.seen_at, point, Attachment { file, media_type })
-      state.save_upload(id, upload)
+      attachment = Attachment { file, media_type }
+      state.save_upload(id, Upload(tx.user_id, new.species, new.seen_at, point, attachment, stage))
       http.json_of(201, NewUpload { id })
     },
   )
@@ -72,7 +87,7 @@ fn show(caller: SignedIn<Text>, request: Request, id: Str) -> UploadView {
 // privacy.stet's proof is about this, so put any new logic here and not in the handler.
 pub fn view_for(state: State, caller: SignedIn<Text>, id: Str) -> UploadView {
   var viewer = access.viewer_for(state, caller)
-  views.view_of(edit viewer, id, error.found(state.uploads.get(id)))
+  views.view_of(edit viewer, id, access.visible_upload(state, caller.id, caller.role, id))
 }
 
 data Identification is Json { species: species.Name }

@@ -19,6 +19,7 @@ pub data UploadView is Json {
   uploader: Text,
   species: Text,
   seen_at: Moment,
+  is_draft: Bool,
   is_protected: Bool,
   location: LocationView,
   is_confirmed: Bool,
@@ -32,6 +33,7 @@ pub spec fn UploadView.shows(self, viewer: Viewer, id: Str, upload: Upload, metr
     and @uploader == upload.uploader
     and @species == upload.species
     and @seen_at == upload.seen_at
+    and @is_draft == upload.is_draft()
     and @is_protected == viewer.sees_as_protected(upload)
     and @location == location_view(viewer.visible_location(upload))
     and @is_confirmed == (upload.confirmed_by is not none)
@@ -47,6 +49,7 @@ pub fn view_of(edit viewer: Viewer, id: Str, upload: Upload) -> UploadView {
     uploader: upload.uploader,
     species: upload.species,
     seen_at: upload.seen_at,
+    is_draft: upload.is_draft(),
     is_protected: viewer.is_protected(upload),
     location: location_view(viewer.location_of(upload)),
     is_confirmed: upload.confirmed_by is not none,
