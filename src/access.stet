@@ -17,7 +17,7 @@ pub type Stage = draft | published_at_once
 
 pub type Upload {
   pub readonly uploader: Text,
-  pub species: species.Name,
+  pub species: species.Name?,  // Only a draft may have none.
   pub readonly seen_at: SeenAt,
   pub confirmed_by: Text? = none,  // the moderator who found no location in the file
   pub readonly stage: Stage = :published_at_once,
@@ -29,7 +29,7 @@ pub Upload is store.Row
 
 pub fn Upload.new(
   uploader: Str,
-  name: species.Name,
+  name: species.Name?,
   seen_at: SeenAt,
   point: Point,
   attachment: Attachment,
@@ -43,6 +43,8 @@ pub fn Upload.is_draft(self) -> Bool { @stage is :draft }
 fn Upload.is_visible_to(self, user_id: Str, is_moderator: Bool) -> Bool {
   not @is_draft() or is_moderator or user_id == @uploader
 }
+
+pub fn Upload.species_key(self) -> species.Key? { @species.map(name => species.key_of(name)) }
 
 // Any member who can see the upload may know this.
 pub fn Upload.cell(self) -> Cell {
@@ -163,8 +165,8 @@ pub proof fn a_sensitive_bird_protects_its_outing(state: State, bird_id: Text, o
 
   claim if state.uploads.row(bird_id) is some(bird)
       and state.uploads.row(other_id) is some(other)
-      and species.key_of(bird.species) returns key
-      and species.key_of(other.species) returns _
+      and bird.species_key() returns some(key)
+      and other.species_key() returns _
       and species.is_sensitive(state.listings, key, hours.hour_of(bird.seen_at))
       and (state.outings.together(bird.cell(), other.cell()) or bird.is_beside(other)) {
     state.outings.protects(state.listings, other.cell())

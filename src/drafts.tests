@@ -1,7 +1,8 @@
 // Who sees a draft, and what it does to its outing.
 import server/scenarios { anonymous, becomes_true, kill, start, stored_rows }
 import ./forum {
-  draft, drafts_found, found, identify, post, precision, protected_for, try_draft, with_forum,
+  draft, drafts_found, found, identify, list_species, post, precision, protected_for, try_draft,
+  with_forum,
 }
 
 with scenarios
@@ -105,5 +106,51 @@ test "a draft is refused, counted and retried like any upload" {
     id = draft(retrying, "Robin")
     expect draft(retrying, "Robin") == id and drafts_found(ann) == [id]
     expect stored_rows("reports_made")[0].value == "1"
+  })
+}
+
+test "a draft may be unnamed until it's named, and a name can't be removed" {
+  with_forum((mo, ann, bo) => {
+    (robin, id) = (post(ann, "Robin"), draft(ann, none))
+    expect not ann.get("/uploads/{id}").contains("species") and drafts_found(ann) == [id]
+    expect precision(bo, robin) == "exact"
+
+    expect identify(if each(true, false) { ann } else { mo }, id, "Hen Harrier").status() == 204
+    expect precision(bo, robin) == "square"
+    for body in [`{"species":null}`, `{"species":""}`, `{}`] {
+      expect ann.patch("/uploads/{id}", body).status() == 400
+    }
+
+    expect drafts_found(ann, "species=Hen+Harrier") == [id]
+  })
+}
+
+test "an upload that's published at once still needs a species" {
+  with_forum((_, ann, _) => {
+    path = "/uploads?seen_at=2026-05-10T08:30:00Z&latitude=54&longitude=-2"
+    expect ann.post(path, "a photo", :text).status() == 400
+  })
+}
+
+// "ʻ" is a name, though it has none of the letters that names are compared by.
+test "an unnamed draft matches no search by species, and no listing" {
+  with_forum((mo, ann, _) => {
+    name = each("Robin", "ʻ")
+    expect list_species(mo, name).status() == 200
+    id = draft(ann, none)
+    expect drafts_found(ann, "species={name.percent_encode()}").is_empty()
+    expect protected_for(mo, id).is_empty()
+  })
+}
+
+test "an unnamed draft links an outing, until it's deleted and the outing is reassessed" {
+  with_forum((mo, ann, bo) => {
+    (_, robin) = (post(ann, "Hen Harrier", "54.15,-2.55"), post(ann, "Robin", "54.35,-2.55"))
+    link = draft(bo, none, "54.25,-2.55")
+    reassessment = "/uploads/{robin}/outing/reassessment"
+    expect precision(bo, robin) == "square"
+    expect mo.post(reassessment, "").status() == 200 and precision(bo, robin) == "square"
+    expect bo.delete("/uploads/{link}").status() == 204 and precision(bo, robin) == "square"
+    expect mo.post(reassessment, "").status() == 200 and precision(bo, robin) == "exact"
   })
 }

@@ -47,7 +47,7 @@ pub fn try_post(
 
 pub fn try_draft(
   client: TestClient,
-  species: Str,
+  species: Str?,
   place: Str = nest,
   seen_at: Str = in_season,
   file: Str = "a photo",
@@ -55,10 +55,11 @@ pub fn try_draft(
   client.post("/drafts?{sighting_query(species, place, seen_at)}", file, :text)
 }
 
-fn sighting_query(species: Str, place: Str, seen_at: Str) -> Text {
+fn sighting_query(species: Str?, place: Str, seen_at: Str) -> Text {
   (latitude, longitude) = place.cut(',')
   at = "latitude={latitude}&longitude={longitude else ""}"
-  "species={species.percent_encode()}&seen_at={seen_at}&{at}"
+  named = if species is some(name) { "species={name.percent_encode()}&" } else { "" }
+  "{named}seen_at={seen_at}&{at}"
 }
 
 // Makes an upload, and returns its id.
@@ -68,7 +69,7 @@ pub fn post(client: TestClient, species: Str, place: Str = nest, seen_at: Str = 
 
 pub fn draft(
   client: TestClient,
-  species: Str,
+  species: Str?,
   place: Str = nest,
   seen_at: Str = in_season,
 ) -> Text {

@@ -53,9 +53,9 @@ pub spec fn Outings.was_reported(self, cell: Cell, key: species.Key) -> Bool {
   @reports.row((cell, key)) is not none
 }
 
-// A report only counts while its cell is in an outing.
-pub spec fn Outings.knows_of(self, cell: Cell, key: species.Key) -> Bool {
-  @cells.row(cell) is not none and @was_reported(cell, key)
+// A report only counts while its cell is in an outing. An unnamed bird has just the cell.
+pub spec fn Outings.knows_of(self, cell: Cell, key: species.Key?) -> Bool {
+  @cells.row(cell) is not none and if key is some(named) { @was_reported(cell, named) }
 }
 
 pub spec fn Outings.together(self, a: Cell, b: Cell) -> Bool {
@@ -193,12 +193,13 @@ pub fn Outings.forget(edit self, outing: OutingId) -> List<Cell> {
   forgotten
 }
 
-// Records that this species was reported in this cell.
-pub fn Outings.report(edit self, cell: Cell, key: species.Key) {
+// Records that this species was reported in this cell. An unnamed bird only links the cell, since
+// any key that stood for it, even an empty one, could match a listing.
+pub fn Outings.report(edit self, cell: Cell, key: species.Key?) {
   claim @has_report(cell, key)
   claim every other: Cell, other_key: species.Key {
     @was_reported(other, other_key)
-      == ((old self).was_reported(other, other_key) or (other == cell and other_key == key))
+      == ((old self).was_reported(other, other_key) or (other == cell and key == other_key))
   }
 
   claim @has_grown_from(old self)
@@ -211,19 +212,21 @@ pub fn Outings.report(edit self, cell: Cell, key: species.Key) {
 
   // A sensitive bird protects its own cell, and all the others in its outing.
   claim every listings: Listings, other: Cell {
-    if species.is_sensitive(listings, key, cell.hour) and @together(cell, other) {
+    if key is some(named)
+        and species.is_sensitive(listings, named, cell.hour)
+        and @together(cell, other) {
       @protects(listings, other)
     }
   }
 
   @link(cell)
-  @reports.put((cell, key), ())
+  if key is some(named) { @reports.put((cell, named), ()) }
 }
 
-pub fn Outings.has_report(self, cell: Cell, key: species.Key) -> Bool {
+pub fn Outings.has_report(self, cell: Cell, key: species.Key?) -> Bool {
   claim result == @knows_of(cell, key)
 
-  @cells.has(cell) and @reports.has((cell, key))
+  @cells.has(cell) and (key is not some(named) or @reports.has((cell, named)))
 }
 
 // The cells that have lost a report since `before`, or have been removed.

@@ -70,15 +70,18 @@ fn Wanted.filter(self, state: State, caller: SignedIn<Text>, is_draft: Bool) -> 
   }
 }
 
+fn likeness_of(upload: Upload) -> species.Likeness? {
+  species.likeness_of(try upload.species_key())
+}
+
 spec fn Filter.matches(self, state: State, viewer: Viewer, upload: Upload) -> Bool {
   upload.is_draft() == @is_draft
     and viewer.can_see(upload)
     and (if @uploader is some(uploader) { upload.uploader == uploader })
     and (if @area is some(area) { area.meets(viewer.visible_location(upload)) })
-    and (if @species is some(wanted)
-        and species.likeness_of(species.key_of(upload.species)) returns likeness {
-          likeness == wanted
-        })
+    and (if @species is some(wanted) and likeness_of(upload) returns likeness {
+      likeness == wanted
+    })
     and (if @outing is some(outing) { state.outings.is_in(upload.cell(), outing) })
     and (if @awaiting_confirmation {
       upload.confirmed_by is none and viewer.sees_as_protected(upload)
@@ -93,10 +96,7 @@ fn Filter.passes(self, state: State, edit viewer: Viewer, upload: Upload) -> Boo
 
   // Trying the square and the species first saves working out the protection of most uploads.
   if @area is some(area) and not area.meets(:square(upload.cell().square)) { return false }
-  if @species is some(wanted) and species.likeness_of(species.key_of(upload.species)) != wanted {
-    return false
-  }
-
+  if @species is some(wanted) and likeness_of(upload) != wanted { return false }
   if @area is some(area) and not area.meets(viewer.location_of(upload)) { return false }
   if @outing is some(outing) and state.outings.outing_at(upload.cell()) != outing { return false }
   not @awaiting_confirmation or (upload.confirmed_by is none and viewer.is_protected(upload))

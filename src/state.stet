@@ -46,10 +46,10 @@ pub State is store.Tables
 
 pub const database = saved_state.Database<State>.new()
 
-// Whether every stored upload's species is among its outing's reports.
+// Whether every stored upload is in an outing, and its species, if any, is among the reports there.
 pub spec fn State.knows_every_bird(self) -> Bool {
   every id: Text {
-    if @uploads.row(id) is some(upload) and species.key_of(upload.species) returns key {
+    if @uploads.row(id) is some(upload) and upload.species_key() returns key {
       @outings.knows_of(upload.cell(), key)
     }
   }
@@ -58,12 +58,12 @@ pub spec fn State.knows_every_bird(self) -> Bool {
 pub fn State.save_upload(edit self, id: Str, take upload: Upload) {
   claim if (old self).knows_every_bird() { @knows_every_bird() }
 
-  @outings.report(upload.cell(), species.key_of(upload.species))
+  @outings.report(upload.cell(), upload.species_key())
   @uploads.put(id, upload)
 }
 
 fn State.is_reported(self, upload: Upload) -> Bool {
-  @outings.has_report(upload.cell(), species.key_of(upload.species))
+  @outings.has_report(upload.cell(), upload.species_key())
 }
 
 // Fails with 404 if there's no such upload. It finds any draft, so it's only for a moderator.
@@ -103,7 +103,7 @@ pub fn State.reassess(edit self, outing: OutingId) {
           or (cells[..done].has(other) and @has_upload_of(other, key)))
     }
 
-    invariant every other: Cell, key: species.Key {
+    invariant every other: Cell, key: species.Key? {
       if cells[..done].has(other) and @has_upload_of(other, key) { @outings.knows_of(other, key) }
     }
 
@@ -111,17 +111,15 @@ pub fn State.reassess(edit self, outing: OutingId) {
   }
 }
 
-spec fn State.has_upload_of(self, cell: Cell, key: species.Key) -> Bool {
+spec fn State.has_upload_of(self, cell: Cell, key: species.Key?) -> Bool {
   any id: Text {
-    @uploads.row(id) is some(upload)
-      and upload.cell() == cell
-      and species.key_of(upload.species) == key
+    @uploads.row(id) is some(upload) and upload.cell() == cell and upload.species_key() == key
   }
 }
 
 fn State.report_uploads_in(edit self, cell: Cell) {
   claim @outings.has_grown_from((old self).outings)
-  claim every key: species.Key {
+  claim every key: species.Key? {
     if @has_upload_of(cell, key) { @outings.knows_of(cell, key) }
   }
 
@@ -131,11 +129,8 @@ fn State.report_uploads_in(edit self, cell: Cell) {
         or (other == cell and @has_upload_of(cell, key)))
   }
 
-  keys = @uploads
-    .all_with_key(it => it.cell, cell)
-    .values()
-    .map(upload => species.key_of(upload.species))
-  prove every key: species.Key { keys.has(key) == @has_upload_of(cell, key) }
+  keys = @uploads.all_with_key(it => it.cell, cell).values().map(upload => upload.species_key())
+  prove every key: species.Key? { keys.has(key) == @has_upload_of(cell, key) }
   for done, key in keys {
     invariant @outings.has_grown_from((old self).outings)
     invariant every earlier in keys[..done] { @outings.knows_of(cell, earlier) }
@@ -185,6 +180,13 @@ pub State is saved_state.Stored {
     kept_true_to_origin =
       tx.keeps_rule("an upload keeps its true uploader, time, point and file", true_to_origin)
     proved require kept_true_to_origin
+
+    named = uploads.all_changes(before.uploads, (_, was, now) => {
+      upload = now else return true
+      upload.species is not none or (upload.is_draft() and was?.species is none)
+    })
+
+    tx.guard_rule("only a draft that never had a name is unnamed", named)
 
     truly_confirmed = uploads.all_changes(before.uploads, (_, was, now) => {
       upload = now else return true

@@ -1,15 +1,16 @@
 // These tests break each rule in `State.rules` on purpose. The routes never do, so nothing else
 // would notice if a rule were weakened or removed.
 import server/attachments
-import ./access { Attachment }
+import ./access { Attachment, Stage }
 import ./geo { Point }
 import ./species { DayOfYear, Listing, Season }
 
-// Returns the name of the rule that this edit breaks, if any. "mo" is a moderator, and Ann has one
-// upload, "a".
+// Returns the name of the rule that this edit breaks, if any. "mo" is a moderator, and Ann has a
+// published upload, "a", and a draft in another outing, "d".
 fn broken_rule(user_id: Str, make_edit: fn(edit State)) -> Text? {
   var before = State {}
   put_upload(edit before, "a", "ann")
+  put_upload(edit before, "d", "ann", latitude: 5_000_000, stage: :draft)
   role = if user_id == "mo" { moderator_role } else { 0 }
   var after = copy before, tx = saved_state.fake_tx(user_id, Moment.epoch(), role)
   make_edit(edit after)
@@ -23,10 +24,12 @@ fn put_upload(
   uploader: Str,
   latitude: geo.Latitude = 0,
   file: Str = "x",
+  name: species.Name? = "Robin",
+  stage: Stage = :published_at_once,
 ) {
   attachment = Attachment { file: attachments.fake_file(file), media_type: "image/png" }
   point = Point { latitude, longitude: 0 }
-  state.save_upload(id, Upload(uploader, "Robin", Moment.epoch(), point, attachment))
+  state.save_upload(id, Upload(uploader, name, Moment.epoch(), point, attachment, stage))
 }
 
 fn list_osprey(edit state: State) {
@@ -52,6 +55,27 @@ test "an upload keeps its true uploader, time, point and file" {
   expect broken_rule("mo", state => put_upload(edit state, "a", "mo")) == rule
   expect broken_rule("ann", state => put_upload(edit state, "a", "ann", latitude: 1)) == rule
   expect broken_rule("ann", state => put_upload(edit state, "a", "ann", file: "y")) == rule
+}
+
+test "only a draft that never had a name is unnamed" {
+  rule = "only a draft that never had a name is unnamed"
+  expect broken_rule("bo", state => put_upload(edit state, "b", "bo", name: none, stage: :draft))
+    is none
+  expect broken_rule("bo", state => put_upload(edit state, "b", "bo", name: none)) == rule
+  broken = broken_rule("ann", state => {
+    _ = state.uploads.update(each("a", "d"), upload => { upload.species = none })
+  })
+
+  expect broken == rule
+}
+
+test "not even a moderator takes an unnamed draft out of its outing" {
+  broken = broken_rule("mo", state => {
+    put_upload(edit state, "b", "mo", latitude: 9_000_000, name: none, stage: :draft)
+    _ = state.outings.forget(state.outing_of("b"))
+  })
+
+  expect broken == "an outing knows of each of its birds"
 }
 
 test "an outing knows of each of its birds" {

@@ -31,15 +31,31 @@ data Sighting is http.Query {
   longitude: DegreesEast,
 }
 
+data DraftSighting {
+  species: species.Name?,
+  seen_at: SeenAt,
+  latitude: DegreesNorth,
+  longitude: DegreesEast,
+}
+
+DraftSighting is http.Query { null_is_none = false }
+
 // A write doesn't reply with the upload. Working out its protection takes as long as its outing is
 // large, and every other writer would have to wait for that.
 data NewUpload is Json { id: Text }
 
 fn create(caller: SignedIn<Text>, edit out: http.Stream, request: Request, new: Sighting) {
-  receive(caller, edit out, request, new, :published_at_once)
+  Sighting { species: name, seen_at, latitude, longitude } = new
+  sighting = DraftSighting { species: name, seen_at, latitude, longitude }
+  receive(caller, edit out, request, sighting, :published_at_once)
 }
 
-fn create_draft(caller: SignedIn<Text>, edit out: http.Stream, request: Request, new: Sighting) {
+fn create_draft(
+  caller: SignedIn<Text>,
+  edit out: http.Stream,
+  request: Request,
+  new: DraftSighting,
+) {
   receive(caller, edit out, request, new, :draft)
 }
 
@@ -48,7 +64,7 @@ fn receive(
   caller: SignedIn<Text>,
   edit out: http.Stream,
   request: Request,
-  new: Sighting,
+  new: DraftSighting,
   stage: Stage,
 ) {
   // A day's grace allows for a camera that's set to the wrong time zone.
@@ -112,8 +128,9 @@ fn reidentify(caller: SignedIn<Text>, request: Request, id: Str, new: Identifica
 }
 
 fn is_of_sensitive_bird(state: State, upload: Upload) -> Bool {
+  key = upload.species_key() else return false
   var matcher = species.Matcher(state.listings)
-  not matcher.listed_as(species.key_of(upload.species), upload.cell().hour).is_empty()
+  not matcher.listed_as(key, upload.cell().hour).is_empty()
 }
 
 fn delete(caller: SignedIn<Text>, request: Request, id: Str) -> Response {

@@ -2,6 +2,7 @@
 import json { Json }
 import ./access { Attachment, Upload, Viewer }
 import ./geo { Location }
+import ./species
 
 type Degrees = Decimal(6)
 
@@ -13,11 +14,11 @@ LocationView is Json { tag = :member("precision") }
 
 data FileView { media_type: Text, size: Int }
 
-// `file` is left out if the viewer may not download it.
+// `species` is left out of an unnamed draft, and `file` if the viewer may not download it.
 pub data UploadView is Json {
   id: Text,
   uploader: Text,
-  species: Text,
+  species: species.Name?,
   seen_at: Moment,
   is_draft: Bool,
   is_protected: Bool,
