@@ -13,7 +13,9 @@ import ./state { moderator_role, State }
 
 pub data Attachment { file: attachments.File, media_type: Text }
 
-pub type Stage = draft | published_at_once
+// `publication` is a new id from the change that published the draft. So it sorts among the ids of
+// other uploads and publications by time, even if the clock has been set back.
+pub type Stage = draft | published_at_once | published_later(publication: Text)
 
 pub type Upload {
   pub readonly uploader: Text,
@@ -40,6 +42,11 @@ pub fn Upload.new(
 
 pub fn Upload.is_draft(self) -> Bool { @stage is :draft }
 
+// Does nothing to an upload that's already published.
+pub fn Upload.publish(edit self, publication: Str) {
+  if @is_draft() { @stage = :published_later(publication) }
+}
+
 fn Upload.is_visible_to(self, user_id: Str, is_moderator: Bool) -> Bool {
   not @is_draft() or is_moderator or user_id == @uploader
 }
@@ -54,9 +61,9 @@ pub fn Upload.cell(self) -> Cell {
   Cell { square: @point.square(), hour: hours.hour_of(@seen_at) }
 }
 
-// Whether the two differ only in what may be corrected after an upload is made.
+// Whether the two differ only in what may change after an upload is made.
 pub fn Upload.is_same_sighting(self, other: Upload) -> Bool {
-  self == Upload { ..other, species: @species, confirmed_by: @confirmed_by }
+  self == Upload { ..other, species: @species, confirmed_by: @confirmed_by, stage: @stage }
 }
 
 // Whether the two are the same apart from where in its square the point is, and from a file that no

@@ -108,6 +108,10 @@ pub fn identify(client: TestClient, id: Str, species: Str) -> Reply {
   client.patch("/uploads/{id}", json.object().put("species", species).finish())
 }
 
+pub fn publish(client: TestClient, ids: [Text]) -> Reply {
+  client.post("/drafts/publication", json.object().put("uploads", ids).finish())
+}
+
 // Follows the pages of a search to its end, two uploads at a time, and returns their ids.
 pub fn found(client: TestClient, query: Str) -> List<Text> {
   all_pages(client, "/uploads?limit=2&{query}")

@@ -12,6 +12,7 @@ import ./accounts
 import ./downloads
 import ./listings
 import ./privacy
+import ./publications
 import ./quotas
 import ./reviews
 import ./search
@@ -22,6 +23,7 @@ fn add_routes(edit router: http.Router<Text>) {
   accounts.add_routes(edit router)
   listings.add_routes(edit router)
   uploads.add_routes(edit router)
+  publications.add_routes(edit router)
   downloads.add_routes(edit router)
   reviews.add_routes(edit router)
   search.add_routes(edit router)

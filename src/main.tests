@@ -5,8 +5,8 @@ import server/request_search
 import server/scenarios { Reply, TestClient, anonymous }
 import server/two_worlds
 import ./forum {
-  admin, draft, identify, list_species, log_in, post, precision, sign_up, try_post, with_forum,
-  with_server,
+  admin, draft, identify, list_species, log_in, post, precision, publish, sign_up, try_post,
+  with_forum, with_server,
 }
 
 with scenarios
@@ -83,7 +83,9 @@ fn set_up_member(name: Str) -> Customer {
   id = post(member, "Hen Harrier")
   _ = identify(member, post(member, "Robin"), "Wren")
   _ = draft(member, "Dipper")
-  _ = member.get("/drafts?south=50&west=-5&north=60&east=0&near_latitude=54&near_longitude=-2")
+  _ = member.get("/drafts?south=50&west=-5&north=60&east=0")
+  _ = member.get("/drafts?near_latitude=54&near_longitude=-2")
+  _ = publish(member, [draft(member, "Robin")])
   _ = boss.put("/uploads/{id}/confirmation", "")
   _ = boss.delete("/uploads/{id}/confirmation")
   _ = boss.post("/uploads/{id}/outing/reassessment", "")

@@ -29,7 +29,10 @@ pub data UploadIndexes {
 pub UploadIndexes is store.Indexes<Text, Upload> {
   fn add_keys(edit self, id: Text, upload: Upload) {
     @uploader.add(upload.uploader)
-    @order.add((upload.is_draft(), id))
+
+    // Uploads that were published together share a key, and the store puts those in order of id.
+    place = if upload.stage is :published_later(publication) { publication } else { id }
+    @order.add((upload.is_draft(), place))
     @row.add((upload.is_draft(), upload.cell().square.row))
     @cell.add(upload.cell())
   }
@@ -180,6 +183,13 @@ pub State is saved_state.Stored {
     kept_true_to_origin =
       tx.keeps_rule("an upload keeps its true uploader, time, point and file", true_to_origin)
     proved require kept_true_to_origin
+
+    truly_published = uploads.all_changes(before.uploads, (_, was, now) => {
+      (some(earlier), some(later)) = (was, now) else return true
+      later.stage == earlier.stage or (earlier.is_draft() and earlier.uploader == tx.user_id)
+    })
+
+    tx.guard_rule("only its uploader publishes a draft, and that's final", truly_published)
 
     named = uploads.all_changes(before.uploads, (_, was, now) => {
       upload = now else return true

@@ -57,6 +57,16 @@ test "an upload keeps its true uploader, time, point and file" {
   expect broken_rule("ann", state => put_upload(edit state, "a", "ann", file: "y")) == rule
 }
 
+fn publish_draft(edit state: State) { _ = state.uploads.update("d", upload => upload.publish("p")) }
+
+test "only its uploader publishes a draft, and that's final" {
+  rule = "only its uploader publishes a draft, and that's final"
+  expect broken_rule("ann", publish_draft) is none
+  expect broken_rule("mo", publish_draft) == rule
+  stage = each(Stage.draft, Stage.published_later("p"))
+  expect broken_rule("ann", state => put_upload(edit state, "a", "ann", stage: stage)) == rule
+}
+
 test "only a draft that never had a name is unnamed" {
   rule = "only a draft that never had a name is unnamed"
   expect broken_rule("bo", state => put_upload(edit state, "b", "bo", name: none, stage: :draft))
