@@ -1,5 +1,7 @@
-import server/scenarios { anonymous, day, kill, move_clock, start, stored_rows }
-import ./forum { all_pages, draft, drafts_found, found, identify, post, publish, with_forum }
+import server/scenarios { anonymous, becomes_true, day, kill, move_clock, start, stored_rows }
+import ./forum {
+  all_pages, draft, drafts_found, found, identify, post, precision, publish, sign_up, with_forum,
+}
 
 with scenarios
 
@@ -82,5 +84,90 @@ test "publishing doesn't count as a report" {
   with_forum((_, ann, _) => {
     expect publish(ann, [draft(ann, "Robin")]).status() == 204
     expect stored_rows("reports_made")[0].value == "1"
+  })
+}
+
+test "a walk is sent in private, checked and published in one step" {
+  with_forum((mo, ann, bo) => {
+    cy = sign_up("cy")
+
+    // Drafts are private.
+    (a, b) = (draft(ann, "Robin", "54.1240,-2.5670"), draft(ann, "Wren", "54.1250,-2.5660"))
+    shown = ann.get("/uploads/{a}")
+    expect shown.json_at("is_draft") == "true" and shown.json_at("is_protected") == "false"
+    expect ann.get("/uploads/{a}/file").body == "a photo"
+    for path in ["/uploads/{a}", "/uploads/{a}/file", "/uploads?outing_of={a}"] {
+      expect cy.get(path).status() == 404
+    }
+
+    expect identify(cy, a, "Wren").status() == 404 and cy.delete("/uploads/{a}").status() == 404
+    for client in [mo, ann, bo, cy] { expect found(client, "").is_empty() }
+    expect drafts_found(ann) == [b, a]
+      and drafts_found(mo) == [b, a]
+      and drafts_found(cy).is_empty()
+
+    // An unnamed draft holds its walk back.
+    (c, d) = (post(bo, "Dipper", "54.15,-2.55"), draft(ann, none, "54.1234,-2.5678"))
+    expect ann.get("/uploads/{d}").status() == 200
+      and not ann.get("/uploads/{d}").contains("species")
+    expect precision(cy, c) == "exact" and cy.get("/uploads/{c}").json_at("is_draft") == "false"
+    for refused in [publish(ann, [a, b]), publish(ann, [d])] {
+      expect refused.status() == 409 and refused.text_at("error") == "unnamed_draft"
+    }
+
+    expect drafts_found(ann) == [d, b, a]
+
+    // Once it's named, it protects the outing.
+    expect identify(mo, d, "Hen Harrier (female)").status() == 204
+    expect cy.get("/uploads/{c}").json_at("location")
+      == `{"precision":"square","south":54.100000,"west":-2.600000,"north":54.200000,"east":-2.500000}`
+    expect cy.get("/uploads/{d}").status() == 404
+    expect found(mo, "awaiting_confirmation=true") == [c]
+    expect drafts_found(mo, "awaiting_confirmation=true") == [d, b, a]
+    expect mo.post("/uploads/{c}/outing/reassessment", "").body
+      == `{"protected_for":["Hen Harrier"]}`
+
+    // The rest of the walk is published without it.
+    expect mo.put("/uploads/{a}/confirmation", "").status() == 204
+    expect cy.get("/uploads/{a}/file").status() == 404 and cy.get("/uploads/{a}").status() == 404
+    e = post(bo, "Robin", "50,0")
+    expect publish(ann, [b, a]).status() == 204
+    expect found(cy, "") == [b, a, e, c] and all_pages(cy, "/uploads?limit=1") == [b, a, e, c]
+    start([])
+    expect found(cy, "") == [b, a, e, c]
+    expect precision(cy, a) == "square" and precision(cy, b) == "square"
+    expect cy.get("/uploads/{a}/file").body == "a photo" and cy.get("/uploads/{d}").status() == 404
+    held_back = cy.get("/uploads/{b}/file")
+    expect held_back.status() == 403 and held_back.text_at("error") == "unconfirmed"
+    expect found(cy, "near_latitude=54&near_longitude=-2") == [a, b, c, e]
+
+    // A refusal changes nothing.
+    (f, g) = (draft(ann, "Robin", "52,-1"), draft(bo, "Wren", "51,-1"))
+    expect publish(ann, []).status() == 400 and publish(ann, [f, f]).status() == 400
+    expect publish(ann, [f, g]).status() == 404 and publish(ann, [f, c, g]).status() == 404
+    expect publish(ann, [f, c]).status() == 403
+    expect publish(mo, [f]).status() == 403 and publish(cy, [f]).status() == 404
+    expect drafts_found(ann) == [f, d]
+
+    // What's already published keeps its place.
+    expect publish(ann, [f, a]).status() == 204 and found(cy, "") == [f, b, a, e, c]
+    expect precision(cy, f) == "exact" and cy.get("/uploads/{f}/file").body == "a photo"
+    expect publish(ann, [a]).status() == 204 and found(cy, "") == [f, b, a, e, c]
+
+    // A deleted draft is remembered until its outing is reassessed.
+    expect ann.delete("/uploads/{d}").status() == 204
+    for id in [a, b, c] { expect precision(cy, id) == "square" }
+    expect mo.post("/uploads/{a}/outing/reassessment", "").status() == 200
+    for id in [a, b, c] { expect precision(cy, id) == "exact" }
+
+    // Another member's unnamed draft links an outing, and doesn't hold it back.
+    _ = draft(bo, none, "53.15,-1.05")
+    (i, j) = (draft(ann, "Hen Harrier", "53.05,-1.05"), draft(ann, "Robin", "53.25,-1.05"))
+    reassessment = "/uploads/{j}/outing/reassessment"
+    expect publish(ann, [j]).status() == 204 and precision(cy, j) == "square"
+    expect mo.post(reassessment, "").status() == 200 and precision(cy, j) == "square"
+    expect bo.delete("/me").status() == 204
+    expect drafts_found(mo) == [i] and precision(cy, j) == "square"
+    expect mo.post(reassessment, "").status() == 200 and precision(cy, j) == "exact"
   })
 }
