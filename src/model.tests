@@ -1,7 +1,7 @@
 // Runs generated histories on the server and on a plain model of NOTES.md, and compares what each
 // member is shown after every step. The model calls none of the server's code.
 import server/scenarios { TestClient, kill, start }
-import ./forum { identify, list_species, post, with_forum }
+import ./forum { draft, identify, list_species, post, publish, with_forum }
 
 with scenarios
 
@@ -18,11 +18,20 @@ type Square = Int where 0 <= it <= 3
 type Hour = Int where 0 <= it <= 3
 data Spot { square: Square, hour: Hour }
 
+fn Spot.place(self) -> Text { "54.{@square}3,-2.57" }
+fn Spot.time(self) -> Text { "2026-05-10T0{@hour}:30:00Z" }
+
 data Sighting { by: Person, bird: Bird, spot: Spot }
+data Draft { by: Person, bird: Bird?, spot: Spot }
+
+type Picks = List<u8> where it.size <= 3
 
 // An upload is picked by its position, counting round the list as often as it takes.
 type Step =
   | upload(Sighting)
+  | draft(Draft)
+  | publish(Person, Picks)
+  | publish_own_drafts(Person)
   | reidentify(Person, u8, Bird)
   | delete(Person, u8)
   | confirm(Person, u8, Bool)
@@ -32,11 +41,12 @@ type Step =
 
 type Steps = List<Step> where it.size <= 16
 
-data Upload { id: Text, sighting: Sighting, is_confirmed: Bool = false }
+data Upload { id: Text, by: Person, bird: Bird?, spot: Spot, is_confirmed: Bool = false }
 
 data Model {
   uploads: List<Upload> = [],  // oldest first
-  reports: List<(Spot, Bird)> = [],
+  published: List<Text> = [],  // the earliest first
+  reports: List<(Spot, Bird?)> = [],
   listed: List<Bird> = [],
 }
 
@@ -58,45 +68,94 @@ fn Model.outing_at(self, first: Spot) -> List<Spot> {
 
 fn Model.is_protected(self, spot: Spot) -> Bool {
   outing = @outing_at(spot)
-  @reports.any(((at, bird)) => outing.has(at) and @listed.any(name => name.protects(bird)))
+  @reports.any(((at, bird)) => {
+    outing.has(at) and bird is some(named) and @listed.any(name => name.protects(named))
+  })
 }
 
 fn Model.reassess(edit self, spot: Spot) {
   outing = @outing_at(spot)
   @reports.retain(((at, _)) => not outing.has(at))
-  for upload in @uploads {
-    @reports.push_unique((upload.sighting.spot, upload.sighting.bird))
-  }
+  for upload in @uploads { @reports.push_unique((upload.spot, upload.bird)) }
 }
 
 fn Model.pick(self, n: u8) -> Size? {
   if @uploads.is_empty() { none } else { Int(n) % @uploads.size }
 }
 
-fn Upload.is_trusted_to(self, person: Person) -> Bool { person == :mo or person == @sighting.by }
+fn Upload.is_trusted_to(self, person: Person) -> Bool { person == :mo or person == @by }
+
+fn Model.is_draft(self, upload: Upload) -> Bool { not @published.has(upload.id) }
+
+fn Model.is_secret_from(self, person: Person, upload: Upload) -> Bool {
+  @is_draft(upload) and not upload.is_trusted_to(person)
+}
+
+fn Model.status_of_change(self, person: Person, upload: Upload) -> Int {
+  if upload.is_trusted_to(person) { 204 } else if @is_draft(upload) { 404 } else { 403 }
+}
+
+fn Model.status_of_publication(self, person: Person, chosen: [Upload]) -> Int {
+  if chosen.is_empty() or chosen.any(one => chosen.count(other => other.id == one.id) > 1) {
+    return 400
+  }
+
+  if chosen.any(upload => @is_secret_from(person, upload)) { return 404 }
+  if chosen.any(upload => upload.by != person) { return 403 }
+  for unnamed in @uploads.filter(upload => upload.by == person and upload.bird is none) {
+    outing = @outing_at(unnamed.spot)
+    if chosen.any(upload => @is_draft(upload) and outing.has(upload.spot)) { return 409 }
+  }
+
+  204
+}
+
+fn Model.publish_as(edit self, client: TestClient, person: Person, chosen: [Upload]) {
+  status = publish(client, chosen.map(upload => upload.id)).status()
+  expect status == @status_of_publication(person, chosen)
+  if status != 204 { return }
+  for upload in @uploads {
+    if chosen.has(upload) { @published.push_unique(upload.id) }
+  }
+}
 
 // Takes the step on the server and in the model. `clients` has one for each Person.
 fn Model.take_step(edit self, clients: [TestClient], step: Step) {
   match step {
-    :upload(sighting) => {
-      Sighting { by, bird, spot } = sighting
-      (place, time) = ("54.{spot.square}3,-2.57", "2026-05-10T0{spot.hour}:30:00Z")
-      @uploads.push(Upload { id: post(clients[Int(by)], bird.name, place, time), sighting })
+    :upload(Sighting { by, bird, spot }) => {
+      id = post(clients[Int(by)], bird.name, spot.place(), spot.time())
+      @uploads.push(Upload { id, by, bird, spot })
+      @published.push(id)
       @reports.push((spot, bird))
     }
+    :draft(Draft { by, bird, spot }) => {
+      id = draft(clients[Int(by)], bird?.name, spot.place(), spot.time())
+      @uploads.push(Upload { id, by, bird, spot })
+      @reports.push((spot, bird))
+    }
+    :publish(person, picks) => {
+      chosen = picks.filter_map(n => @pick(n)).map(at => @uploads[at])
+      @publish_as(clients[Int(person)], person, chosen)
+    }
+    :publish_own_drafts(person) => {
+      chosen = @uploads.filter(
+        upload => upload.by == person and @is_draft(upload) and upload.bird is not none
+      )
+      @publish_as(clients[Int(person)], person, chosen)
+    }
     :reidentify(person, n, bird) => {
-      edit upload = @uploads[@pick(n) else return]
-      status = identify(clients[Int(person)], upload.id, bird.name).status()
-      expect status == if upload.is_trusted_to(person) { 204 } else { 403 }
+      at = @pick(n) else return
+      status = identify(clients[Int(person)], @uploads[at].id, bird.name).status()
+      expect status == @status_of_change(person, @uploads[at])
       if status == 204 {
-        upload.sighting.bird = bird
-        @reports.push((upload.sighting.spot, bird))
+        @uploads[at].bird = bird
+        @reports.push((@uploads[at].spot, bird))
       }
     }
     :delete(person, n) => {
       at = @pick(n) else return
       status = clients[Int(person)].delete("/uploads/{@uploads[at].id}").status()
-      expect status == if @uploads[at].is_trusted_to(person) { 204 } else { 403 }
+      expect status == @status_of_change(person, @uploads[at])
       if status == 204 { @uploads.remove(at) }
     }
     :confirm(person, n, is_confirmed) => {
@@ -110,7 +169,7 @@ fn Model.take_step(edit self, clients: [TestClient], step: Step) {
       upload = copy @uploads[@pick(n) else return]
       status = clients[Int(person)].post("/uploads/{upload.id}/outing/reassessment", "").status()
       expect status == if person == :mo { 200 } else { 403 }
-      if status == 200 { @reassess(upload.sighting.spot) }
+      if status == 200 { @reassess(upload.spot) }
     }
     :list(bird, is_listed) => {
       mo = clients[Int(Person.mo)]
@@ -131,13 +190,34 @@ fn Model.take_step(edit self, clients: [TestClient], step: Step) {
 }
 
 fn Model.expect_shown_to(self, client: TestClient, person: Person) {
-  shown = client.get("/uploads")
-  expect shown.int_at("uploads.size") == @uploads.size
-  for i, upload in @uploads.reversed() {
-    is_protected = @is_protected(upload.sighting.spot)
+  published = @published.flat_map(id => @uploads.filter(upload => upload.id == id))
+  @expect_listed(client, person, "/uploads", published)
+  drafts = @uploads.filter(upload => @is_draft(upload) and upload.is_trusted_to(person))
+  @expect_listed(client, person, "/drafts", drafts)
+  for secret in @uploads.filter(upload => @is_secret_from(person, upload)) {
+    expect client.get("/uploads/{secret.id}/file").status() == 404
+  }
+}
+
+fn Model.expect_listed(
+  self,
+  client: TestClient,
+  person: Person,
+  path: Str,
+  earliest_first: [Upload],
+) {
+  shown = client.get(path)
+  expect shown.int_at("uploads.size") == earliest_first.size
+  for i, upload in earliest_first.reversed() {
+    is_protected = @is_protected(upload.spot)
     is_hidden = is_protected and not upload.is_trusted_to(person)
     expect shown.text_at("uploads.{i}.id") == upload.id
-    expect shown.text_at("uploads.{i}.species") == upload.sighting.bird.name
+    match upload.bird {
+      some(bird) => expect shown.text_at("uploads.{i}.species") == bird.name
+      none => expect not shown.json_at("uploads.{i}").contains("species")
+    }
+
+    expect shown.json_at("uploads.{i}.is_draft") == "{@is_draft(upload)}"
     expect shown.json_at("uploads.{i}.is_protected") == "{is_protected}"
     expect shown.text_at("uploads.{i}.location.precision")
       == if is_hidden { "square" } else { "exact" }
@@ -146,12 +226,17 @@ fn Model.expect_shown_to(self, client: TestClient, person: Person) {
   }
 }
 
-test "the server agrees with a plain model" (opening: [Sighting; 4], steps: Steps) {
+test "the server agrees with a plain model" (
+  drafts: [Draft; 3],
+  opening: [Sighting; 4],
+  steps: Steps,
+) {
   set_time_limit(5m)
   with_forum((mo, ann, bo) => {
     clients = [ann, bo, mo]
     var model = Model { listed: [:hen_harrier] }  // `with_forum` has listed it.
     model.take_step(clients, :list(:harrier, true))
+    for each_draft in drafts { model.take_step(clients, :draft(each_draft)) }
     for sighting in opening { model.take_step(clients, :upload(sighting)) }
     for step in steps {
       model.take_step(clients, step)
