@@ -1,9 +1,10 @@
 // Runs the server in two worlds that differ in where, within their squares, protected uploads were
-// made, and compares everything that other members are sent.
+// made, or in a member's drafts, and compares everything that other members are sent.
 import server/scenarios { TestClient }
 import server/two_worlds
 import ./forum {
-  admin, found, identify, list_species, nest, post, sign_up, try_post, with_forum, with_server,
+  admin, draft, drafts_found, found, identify, list_species, nest, post, publish, sign_up,
+  try_draft, try_post, with_forum, with_server,
 }
 
 with scenarios
@@ -123,6 +124,29 @@ test "no search tells apart two protected uploads in one square" (
       metres = both.int_at("uploads.0.distance_metres")
       expect both.int_at("uploads.1.distance_metres") == metres
       expect bo.get("{near}&limit=1").text_at("next") == "{metres}.{ids[0]}"
+    }
+  })
+}
+
+// The draft neither joins outings nor protects one, since others are allowed to notice that.
+test "other members can't tell that a draft exists, even when the rest of its walk is published" {
+  set_time_limit(5m)
+  two_worlds.run(with_server, worlds => {
+    (boss, ann, bo) = (admin(), sign_up("ann"), sign_up("bo"))
+    first = draft(ann, "Robin")
+    secret = worlds.secretly(owner: ann, outsiders: [bo], () => {
+      made = try_draft(ann, "Dipper")
+      expect boss.put("/uploads/{made.text_at("id")}/confirmation", "").status() == 204
+      made
+    })
+
+    expect publish(ann, [first, draft(ann, "Wren")]).status() == 204
+
+    own = List.filled_by(3, _ => draft(bo, "Wren"))
+    _ = publish(bo, [own[0], first, secret.text_at("id")])
+    _ = post(bo, "Wren")
+    for query in ["", "near_latitude=54&near_longitude=-2"] {
+      _ = (found(bo, query), drafts_found(bo, query))
     }
   })
 }

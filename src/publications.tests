@@ -1,3 +1,4 @@
+import tasks
 import server/scenarios { anonymous, becomes_true, day, kill, move_clock, start, stored_rows }
 import ./forum {
   all_pages, draft, drafts_found, found, identify, post, precision, publish, sign_up, with_forum,
@@ -169,5 +170,53 @@ test "a walk is sent in private, checked and published in one step" {
     expect bo.delete("/me").status() == 204
     expect drafts_found(mo) == [i] and precision(cy, j) == "square"
     expect mo.post(reassessment, "").status() == 200 and precision(cy, j) == "exact"
+  })
+}
+
+test "whatever fails, a walk is published whole or not at all, and a retry finishes it" {
+  set_time_limit(5m)
+  with_forum((_, ann, bo) => {
+    walk = List.filled_by(3, i => draft(ann, "Robin", "{i},0"))
+    retrying = ann.with_header("idempotency-key", "key")
+    reply = simulate(() => publish(retrying, walk))
+    shown = (found(bo, ""), drafts_found(ann))
+    expect shown == (walk.reversed(), [])
+      or (shown == ([], walk.reversed()) and reply.end is not :status(204))
+    expect publish(retrying, walk).status() == 204 and found(bo, "") == walk.reversed()
+  })
+}
+
+test "nobody sees a publication half done" {
+  with_forum((_, ann, bo) => {
+    walk = List.filled_by(3, i => draft(ann, "Robin", "{i},0"))
+    (client, path) =
+      each((bo, "/uploads"), (bo, "/uploads?near_latitude=0&near_longitude=0"), (ann, "/drafts"))
+    (reply, sizes) = simulate(
+      only: [],
+      () => tasks.all(
+        () => publish(ann, walk),
+        () => List.filled_by(3, _ => client.get(path).int_at("uploads.size")),
+      ),
+    )
+
+    expect reply.status() == 204 and sizes.all(size => size == 0 or size == 3)
+  })
+}
+
+test "a publication that races a deletion and another publication is whole, or refused" {
+  with_forum((mo, ann, bo) => {
+    (a, b, c) = (draft(ann, "Robin"), draft(ann, "Wren"), draft(ann, "Dipper"))
+    (first, second, deleted) = simulate(
+      only: [],
+      () => tasks.all(
+        () => publish(ann, [a, b]),
+        () => publish(ann, [b, c]),
+        () => mo.delete("/uploads/{c}"),
+      ),
+    )
+
+    expect first.status() == 204 and deleted.status() == 204
+    expect (second.status(), found(bo, "")) == (404, [b, a])
+      or (second.status() == 204 and found(bo, "").sorted() == [a, b])
   })
 }
