@@ -1,5 +1,6 @@
 #!/usr/bin/env python3
-"""Fills the built server to its quotas, and times each route at its worst.
+"""Fills the built server to its quotas, and times each route at its worst. It does that twice, and
+the second time half of the uploads are drafts.
 
 Usage: slow/full_size.py PROGRAM
 """
@@ -52,10 +53,12 @@ def join(name):
     return call(None, "POST", "/join", {"name": name, "password": PASSWORD})["token"]
 
 
-def upload(token, hour, north=54.15, east=-2.55, species="Robin", status=201):
+def upload(token, hour, north=54.15, east=-2.55, species="Robin", status=201, is_draft=False):
     at = datetime.datetime(2010, 1, 1) + datetime.timedelta(hours=hour)
-    query = f"species={quote(species)}&seen_at={at.isoformat()}Z&latitude={north}&longitude={east}"
-    return call(token, "POST", f"/uploads?{query}", b"photo", status).get("id")
+    query = f"seen_at={at.isoformat()}Z&latitude={north}&longitude={east}"
+    if species:
+        query += f"&species={quote(species)}"
+    return call(token, "POST", f"/{'drafts' if is_draft else 'uploads'}?{query}", b"photo", status).get("id")
 
 
 def fill(count, make):
@@ -63,17 +66,41 @@ def fill(count, make):
         return list(pool.map(make, range(count)))
 
 
-def check(server):
+def check_publishing(reader):
+    """Publishes the most drafts at once, for a member whose other uploads are all unnamed drafts."""
+    cy = join("cy")
+    unnamed = fill(UPLOADS_EACH - 500, lambda i: upload(cy, 3 * i, 10, 10, species=None, is_draft=True))
+    walk = fill(500, lambda i: upload(cy, 3 * i, 20, 20, is_draft=True))
+    upload(cy, 0, status=403, is_draft=True)
+
+    def publish(ids, status):
+        call(cy, "POST", "/drafts/publication", {"uploads": ids}, status)
+
+    timed("refuse to publish 500 drafts", lambda: publish(walk[1:] + unnamed[-1:], 409))
+    timed("publish 500 drafts", lambda: publish(walk, 204))
+    shown, cursor = [], ""
+    while len(shown) < len(walk):
+        page = call(reader, "GET", f"/uploads?limit=100&cursor={quote(cursor)}")
+        shown, cursor = shown + [entry["id"] for entry in page["uploads"]], page["next"]
+    assert shown == sorted(walk, reverse=True)
+
+
+def check(server, has_drafts):
     boss = call(None, "POST", "/login", {"name": "boss", "password": PASSWORD})["token"]
     members, bo = [join(f"member{i}") for i in range(10)], join("bo")
 
+    def is_draft(i):
+        return has_drafts and i % 4 in (1, 2)
+
     # Half of the uploads make two long outings, with a gap between them. The rest are scattered.
     def linked(i):
-        return upload(members[i // UPLOADS_EACH], 2 * (i + (i >= CHAIN)), species=long_name(i))
+        hour = 2 * (i + (i >= CHAIN))
+        return upload(members[i // UPLOADS_EACH], hour, species=long_name(i), is_draft=is_draft(i))
 
     def scattered(i):
         north, east = 50 + i % 89 / 11, -5 + i % 97 / 17
-        return upload(members[5 + i // UPLOADS_EACH], -10 - i, north, east, long_name(2 * CHAIN + i))
+        member, name = members[5 + i // UPLOADS_EACH], long_name(2 * CHAIN + i)
+        return upload(member, -10 - i, north, east, name, is_draft=is_draft(i))
 
     chain = timed("50,000 uploads in two outings", lambda: fill(2 * CHAIN, linked))
     timed("50,000 scattered uploads", lambda: fill(5 * UPLOADS_EACH, scattered))
@@ -97,6 +124,9 @@ def check(server):
     def search():
         for query in ["limit=200", "south=0&west=0&north=1&east=1", near, far, f"{near}&{world}&species=Dodo"]:
             timed(f"search {query}", lambda: call(bo, "GET", f"/uploads?{query}"))
+            if has_drafts:
+                for who, token in [("a member", members[0]), ("a moderator", boss)]:
+                    timed(f"  the same of drafts, as {who}", lambda: call(token, "GET", f"/drafts?{query}"))
 
     search()
     timed("list every upload's species", lambda: call(boss, "PUT", "/sensitive-species/Robin", all_year))
@@ -117,18 +147,23 @@ def check(server):
 
     uploader = call(bo, "GET", f"/uploads/{chain[0]}")["uploader"]
     timed("a member with 10,000 uploads leaves", leave)
+    if has_drafts:
+        assert call(boss, "GET", f"/drafts?uploader={uploader}")["uploads"] == []
+        check_publishing(bo)
     with open(f"/proc/{server.pid}/status") as status:
         print(next(line for line in status if line.startswith("VmHWM")), end="")
 
 
-with tempfile.TemporaryDirectory() as folder:
-    settings = {"PORT": str(PORT), "DATA": folder, "ADMIN_NAME": "boss", "ADMIN_PASSWORD": PASSWORD}
-    server = subprocess.Popen(
-        [sys.argv[1]], env=os.environ | settings, stdout=subprocess.PIPE, stderr=subprocess.DEVNULL
-    )
-    try:
-        server.stdout.readline()
-        check(server)
-    finally:
-        server.kill()
-        server.wait()
+for has_drafts in [False, True]:
+    print("With half as drafts:" if has_drafts else "With no drafts:")
+    with tempfile.TemporaryDirectory() as folder:
+        settings = {"PORT": str(PORT), "DATA": folder, "ADMIN_NAME": "boss", "ADMIN_PASSWORD": PASSWORD}
+        server = subprocess.Popen(
+            [sys.argv[1]], env=os.environ | settings, stdout=subprocess.PIPE, stderr=subprocess.DEVNULL
+        )
+        try:
+            server.stdout.readline()
+            check(server, has_drafts)
+        finally:
+            server.kill()
+            server.wait()
