@@ -35,6 +35,7 @@ None.
 - A draft's `species` may be left out, but an empty one gets 400, as for any upload. Naming a draft
   counts as a reidentification.
 - An unnamed draft links an outing like any other upload, and matches no listing.
+- A member's drafts go with their account, and their published uploads a moment later.
 - Publishing doesn't wait for drafts that are still being sent. Only those that are stored count.
 - There's no fixed list of species, and the text of a name is never hidden, even "Robin at Mill Farm".
 - A season goes by when the bird was seen, so its outing stays protected after the season ends. It

@@ -83,6 +83,7 @@ def check_publishing(reader):
         page = call(reader, "GET", f"/uploads?limit=100&cursor={quote(cursor)}")
         shown, cursor = shown + [entry["id"] for entry in page["uploads"]], page["next"]
     assert shown == sorted(walk, reverse=True)
+    timed("a member with 9,500 drafts leaves", lambda: call(cy, "DELETE", "/me", {"password": PASSWORD}, 204))
 
 
 def check(server, has_drafts):

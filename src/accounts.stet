@@ -15,7 +15,9 @@ pub fn add_routes(edit router: http.Router<Text>) {
   router.with(members.slow, group => {
     group.write("POST /join", join)
     group.write("POST /login", log_in)
-    group.write("DELETE /me", leave)
+
+    // This may also delete 10,000 drafts.
+    group.with(http.Options { cpu: 10s }, inner => inner.write("DELETE /me", leave))
   })
 
   members.on_removed(edit router, database, State.remove_member)
@@ -38,12 +40,14 @@ fn log_out(caller: SignedIn<Text>, request: Request) -> Response {
 fn leave(caller: SignedIn<Text>, request: Request) -> Response {
   password = account.password_if_sent(request)
   members.confirm_caller(request, caller, password, database, grace: 600s)
-  database.write(request, caller, (_, tx) => {
+  database.write(request, caller, (state, tx) => {
     members.remove_account(edit tx, caller.id, members.as_self(), database)
     if tx.role >= admin_role and not has_admin(tx) {
       fail error.conflict("the last admin can't leave", code: "last_admin")
     }
 
+    // `State.remove_member` deletes their other uploads a moment later.
+    state.remove_drafts_of(tx.user_id)
     http.empty(204)
   })
 }

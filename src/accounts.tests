@@ -1,6 +1,6 @@
 import tasks
 import server/scenarios { day, start, wait }
-import ./forum { admin, list_species, moderator, post, sign_up, with_forum, with_server }
+import ./forum { admin, draft, list_species, moderator, post, sign_up, with_forum, with_server }
 
 with scenarios
 
@@ -16,11 +16,11 @@ test "an old session needs the password to delete the account" {
 test "the last admin can't leave, and a moderator can" {
   with_server(() => {
     (boss, _) = (admin(), sign_up("bo"))
-    id = post(boss, "Robin")
+    ids = [post(boss, "Robin"), draft(boss, "Wren")]
     refused = boss.delete("/me")
     expect refused.status() == 409 and refused.text_at("error") == "last_admin"
     wait(1m)
-    expect boss.get("/uploads/{id}").status() == 200
+    for id in ids { expect boss.get("/uploads/{id}").status() == 200 }
 
     expect boss.put("/moderators/bo", "").status() == 204
     expect forum.log_in("bo").delete("/me").status() == 204

@@ -1,5 +1,5 @@
 // Who sees a draft, and what it does to its outing.
-import server/scenarios { anonymous, becomes_true, kill, start, stored_rows }
+import server/scenarios { anonymous, kill, set_disk_fault, start, stored_rows }
 import ./forum {
   draft, drafts_found, found, identify, list_species, post, precision, protected_for, try_draft,
   with_forum,
@@ -89,7 +89,7 @@ test "a draft's bird protects its outing, through a reassessment, and is remembe
     expect protected_for(mo, harrier) == ["Hen Harrier"]
 
     expect ann.delete("/me").status() == 204
-    expect becomes_true(1m, () => mo.get("/uploads/{harrier}").status() == 404)
+    expect mo.get("/uploads/{harrier}").status() == 404
     expect precision(bo, post(mo, "Wren")) == "square"
   })
 }
@@ -152,5 +152,15 @@ test "an unnamed draft links an outing, until it's deleted and the outing is rea
     expect mo.post(reassessment, "").status() == 200 and precision(bo, robin) == "square"
     expect bo.delete("/uploads/{link}").status() == 204 and precision(bo, robin) == "square"
     expect mo.post(reassessment, "").status() == 200 and precision(bo, robin) == "exact"
+  })
+}
+
+// A slow disk holds back the task that deletes the rest of a member's uploads.
+test "a member's drafts are gone as soon as they have left" {
+  with_forum((mo, ann, bo) => {
+    (_, _, kept) = (draft(bo, none), draft(bo, "Wren"), draft(ann, "Robin"))
+    set_disk_fault(:slow(1s))
+    expect bo.delete("/me").status() == 204
+    expect drafts_found(mo) == [kept]
   })
 }

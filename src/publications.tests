@@ -1,5 +1,5 @@
 import tasks
-import server/scenarios { anonymous, becomes_true, day, kill, move_clock, start, stored_rows }
+import server/scenarios { anonymous, day, kill, move_clock, start, stored_rows }
 import ./forum {
   all_pages, draft, drafts_found, found, identify, post, precision, publish, sign_up, with_forum,
 }

@@ -147,6 +147,12 @@ fn State.report_uploads_in(edit self, cell: Cell) {
   }
 }
 
+pub fn State.remove_drafts_of(edit self, member_id: Str) {
+  for (id, upload) in @uploads.all_with_key(it => it.uploader, member_id).to_list() {
+    if upload.is_draft() { @uploads.remove(id) }
+  }
+}
+
 // Deletes a removed member's uploads. The library calls it as that member.
 pub fn State.remove_member(edit self, edit tx: Tx, _member_id: Str) {
   // A new table won't compile until it's listed here. Outings name nobody, and have to stay.
