@@ -182,6 +182,11 @@ pub proof fn a_sensitive_bird_protects_its_outing(state: State, bird_id: Text, o
 
 // Returns the upload. A draft that this member can't see gets the same 404 as an unknown id.
 pub fn visible_upload(state: State, user_id: Str, role: Int, id: Str) -> Upload {
+  claim succeeds
+    == (state.uploads.row(id) is some(stored)
+      and (stored.stage is not :draft or role >= moderator_role or user_id == stored.uploader))
+  claim if succeeds { state.uploads.row(id) == result }
+
   if state.uploads.get(id) is some(upload)
       and upload.is_visible_to(user_id, role >= moderator_role) {
     return upload

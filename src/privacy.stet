@@ -1,6 +1,6 @@
 // Proves that what a member is sent doesn't depend on where in its square a protected upload was
-// made, or on what's in its file before that's confirmed. Each proof makes one request in two
-// worlds that differ only in those secrets. Nothing calls this code.
+// made, on what's in its file before that's confirmed, or on other members' drafts. Each proof
+// makes one request in two worlds that differ only in those secrets. Nothing calls this code.
 import error
 import server/http { SignedIn }
 import ./access { Upload }
@@ -16,10 +16,19 @@ spec fn may_differ(state: State, caller: SignedIn<Text>, one: Upload, other: Upl
     and one.differs_only_in_secrets(other)
 }
 
+// The stored upload, unless it's a draft that the caller mustn't know of.
+pub spec fn known_upload(state: State, caller: SignedIn<Text>, id: Text) -> Upload? {
+  upload = try state.uploads.row(id)
+  is_secret =
+    upload.stage is :draft and caller.role < moderator_role and caller.id != upload.uploader
+  if is_secret { none } else { upload }
+}
+
 // Whether the worlds are the same, apart from any number of secrets that the caller may not know.
+// The outings are the same, since members may notice what a draft does to those.
 pub spec fn are_alike(a: State, b: State, caller: SignedIn<Text>) -> Bool {
   identical(a.listings, b.listings) and identical(a.outings, b.outings) and every id: Text {
-    match (a.uploads.row(id), b.uploads.row(id)) {
+    match (known_upload(a, caller, id), known_upload(b, caller, id)) {
       (none, none) => true
       (some(one), some(other)) => identical(one, other) or may_differ(a, caller, one, other)
       else => false

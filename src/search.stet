@@ -9,7 +9,7 @@ import server/verbs { Verbs }
 import ./access { Upload, Viewer }
 import ./geo { Area, DegreesEast, DegreesNorth, Point }
 import ./outings { OutingId }
-import ./privacy { are_alike, outcome }
+import ./privacy { are_alike, known_upload, outcome }
 import ./ranks { Rank }
 import ./species
 import ./state { database, State }

@@ -36,7 +36,7 @@ fn compare_nearest(a: State, b: State, caller: SignedIn<Text>, nearby: Nearby, l
   // Both worlds have the same ranks to find, and only one list can be the nearest of those.
   var viewer_a = access.viewer_for(a, caller), viewer_b = access.viewer_for(b, caller)
   prove every id: Text {
-    if a.uploads.row(id) is some(one) and b.uploads.row(id) is some(other) {
+    if known_upload(a, caller, id) is some(one) and known_upload(b, caller, id) is some(other) {
       viewer_a.sees_as_protected(one) == viewer_b.sees_as_protected(other)
         and viewer_a.visible_location(one) == viewer_b.visible_location(other)
         and identical(viewer_a.visible_attachment(one), viewer_b.visible_attachment(other))
