@@ -42,8 +42,20 @@ pub fn Upload.new(
 
 pub fn Upload.is_draft(self) -> Bool { @stage is :draft }
 
+// Whether this is `earlier` with nothing changed, except that a draft is now in the publication.
+pub spec fn Upload.is_published_from(self, earlier: Upload, publication: Str) -> Bool {
+  identical(self, Upload { ..earlier, stage: @stage })
+    and if earlier.stage is :draft {
+      @stage is :published_later(id) and id == publication
+    } else {
+      @stage == earlier.stage
+    }
+}
+
 // Does nothing to an upload that's already published.
 pub fn Upload.publish(edit self, publication: Str) {
+  claim @is_published_from(old self, publication)
+
   if @is_draft() { @stage = :published_later(publication) }
 }
 

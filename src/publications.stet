@@ -26,7 +26,47 @@ fn create(caller: SignedIn<Text>, request: Request, new: Publication) -> Respons
   })
 }
 
+spec fn is_unnamed_draft_in(state: State, user_id: Str, outing: OutingId, id: Text) -> Bool {
+  state.uploads.row(id) is some(upload)
+    and upload.uploader == user_id
+    and upload.species is none
+    and state.outings.is_in(upload.cell(), outing)
+}
+
+spec fn has_unnamed_draft_in(state: State, user_id: Str, outing: OutingId) -> Bool {
+  any id: Text { is_unnamed_draft_in(state, user_id, outing, id) }
+}
+
+spec fn may_publish(state: State, user_id: Str, id: Text) -> Bool {
+  state.uploads.row(id) is some(upload)
+    and upload.uploader == user_id
+    and if upload.stage is :draft {
+      upload.species is not none and every outing: OutingId {
+        if state.outings.is_in(upload.cell(), outing) {
+          not has_unnamed_draft_in(state, user_id, outing)
+        }
+      }
+    }
+}
+
 fn publish_all(edit state: State, tx: Tx, ids: [Text], publication: Str) {
+  claim succeeds == every id in ids { may_publish(old state, tx.user_id, id) }
+  claim if fails { identical(state, old state) }
+
+  // All of them are published, and nothing else changes, so no outing loses its protection.
+  claim identical(state, State { ..old state, uploads: state.uploads })
+  claim if succeeds {
+    every id: Text {
+      if ids.has(id) {
+        (old state).uploads.row(id) is some(was)
+          and state.uploads.row(id) is some(now)
+          and now.is_published_from(was, publication)
+      } else {
+        identical(state.uploads.row(id), (old state).uploads.row(id))
+      }
+    }
+  }
+
   check_publishable(state, tx, ids)
   for id in ids {
     _ = state.uploads.update(id, upload => upload.publish(publication))
@@ -35,6 +75,8 @@ fn publish_all(edit state: State, tx: Tx, ids: [Text], publication: Str) {
 
 // Each refusal is tried on all of the ids before the next is.
 fn check_publishable(state: State, tx: Tx, ids: [Text]) {
+  claim succeeds == every id in ids { may_publish(state, tx.user_id, id) }
+
   uploads = ids.map(id => access.visible_upload(state, tx.user_id, tx.role, id))
   if uploads.any(upload => upload.uploader != tx.user_id) {
     fail error.forbidden("only its uploader can publish an upload")
@@ -52,7 +94,21 @@ fn check_publishable(state: State, tx: Tx, ids: [Text]) {
 }
 
 fn outings_with_unnamed_drafts(state: State, user_id: Str) -> Set<OutingId> {
-  own = state.uploads.all_with_key(it => it.uploader, user_id).values()
-  unnamed = own.filter(upload => upload.species is none)
-  Set.of(unnamed.map(upload => state.outings.outing_at(upload.cell())))
+  claim every outing: OutingId {
+    result.has(outing) == has_unnamed_draft_in(state, user_id, outing)
+  }
+
+  var found = Set<OutingId>()
+  for entry in state.uploads.all_with_key(it => it.uploader, user_id) {
+    invariant every outing: OutingId {
+      found.has(outing) == any id: Text {
+        is_unnamed_draft_in(state, user_id, outing, id) and not _rest.rows_left().has(id)
+      }
+    }
+
+    upload = entry.value()
+    if upload.species is none { found.add(state.outings.outing_at(upload.cell())) }
+  }
+
+  found
 }

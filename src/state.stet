@@ -195,14 +195,19 @@ pub State is saved_state.Stored {
       later.stage == earlier.stage or (earlier.is_draft() and earlier.uploader == tx.user_id)
     })
 
-    tx.guard_rule("only its uploader publishes a draft, and that's final", truly_published)
+    kept_truly_published =
+      tx.keeps_rule("only its uploader publishes a draft, and that's final", truly_published)
+    proved require kept_truly_published
 
-    named = uploads.all_changes(before.uploads, (_, was, now) => {
-      upload = now else return true
-      upload.species is not none or (upload.is_draft() and was?.species is none)
+    named = uploads.all_changes(before.uploads, (_, was, now) => match (was, now) {
+      (none, some(new)) => new.species is not none or new.is_draft()
+      (some(earlier), some(later)) =>
+        later.species is not none or (earlier.species is none and later.stage == earlier.stage)
+      (_, none) => true
     })
 
-    tx.guard_rule("only a draft that never had a name is unnamed", named)
+    kept_named = tx.keeps_rule("only a draft that never had a name is unnamed", named)
+    proved require kept_named
 
     truly_confirmed = uploads.all_changes(before.uploads, (_, was, now) => {
       upload = now else return true

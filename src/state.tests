@@ -6,11 +6,12 @@ import ./geo { Point }
 import ./species { DayOfYear, Listing, Season }
 
 // Returns the name of the rule that this edit breaks, if any. "mo" is a moderator, and Ann has a
-// published upload, "a", and a draft in another outing, "d".
+// published upload, "a", and two drafts in another outing, "d" and the unnamed "u".
 fn broken_rule(user_id: Str, make_edit: fn(edit State)) -> Text? {
   var before = State {}
   put_upload(edit before, "a", "ann")
   put_upload(edit before, "d", "ann", latitude: 5_000_000, stage: :draft)
+  put_upload(edit before, "u", "ann", latitude: 5_000_000, name: none, stage: :draft)
   role = if user_id == "mo" { moderator_role } else { 0 }
   var after = copy before, tx = saved_state.fake_tx(user_id, Moment.epoch(), role)
   make_edit(edit after)
@@ -77,6 +78,13 @@ test "only a draft that never had a name is unnamed" {
   })
 
   expect broken == rule
+}
+
+test "an unnamed draft isn't published" {
+  broken =
+    broken_rule("ann", state => { _ = state.uploads.update("u", upload => upload.publish("p")) })
+
+  expect broken == "only a draft that never had a name is unnamed"
 }
 
 test "not even a moderator takes an unnamed draft out of its outing" {

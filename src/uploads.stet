@@ -67,6 +67,8 @@ fn receive(
   new: DraftSighting,
   stage: Stage,
 ) {
+  require new.species is not none or stage is :draft
+
   // A day's grace allows for a camera that's set to the wrong time zone.
   error.check(new.seen_at <= Clock.now() + 24h, "seen_at can't be in the future")
   media_type: Text = request.header("content-type") else "application/octet-stream"
