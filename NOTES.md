@@ -1,7 +1,10 @@
 # Notes
 
 ## Open questions about the spec
-None.
+- Should a confirmation have to name the file that it's for? It names only the upload, whose file may
+  now be swapped while a moderator is looking at it. So that today's clients keep working, the server
+  goes by what that moderator last downloaded (see below). But it forgets that at a restart, and can't
+  know of a copy that they got elsewhere. Naming the file would close both gaps in rule 3.
 
 ## Rules that must always hold
 1. Other members never learn where a protected upload was made more finely than its coarse square:
@@ -19,6 +22,9 @@ None.
 10. Other members never get a draft, its id or its file from any route, page or cursor until its own
     uploader publishes it.
 11. A publication is all or nothing, even in a crash, and nobody ever sees it half done.
+12. Only its uploader ever replaces an upload's file.
+13. An upload always has one whole file, the old or the new, with that file's own size and media type,
+    even after a crash or a broken connection. A swap that was accepted isn't lost.
 
 ## Other rules
 - Two uploads are close if their squares are the same or touch, and their hours in UTC differ by at
@@ -59,10 +65,14 @@ None.
   blur them all, and with enough accounts can make one that's too large to reassess.
 - A blurred upload is found by any area that overlaps its square, and its distance is to the
   square's centre. Uploads at the same distance come in the order in which they were uploaded.
-- An upload's file, time and place can't be edited: delete it and upload again. A confirmation is
-  for one file, lasts through a reidentification, and doesn't reveal the stated point.
+- An upload's time and place can't be edited: delete it and upload again. Its file can be swapped any
+  number of times, and of two swaps that overlap, the one that finishes last is kept.
+- A confirmation is for one file, lasts through a reidentification, and doesn't reveal the stated
+  point. A swap ends it, even in an open outing, unless the bytes and the media type are the same.
+- A moderator who downloads a file, which is then swapped before they confirm it, gets 409
+  `file_changed` until they download the new one. Otherwise they confirm whichever file is there.
 - Coordinates are rounded to six places. A sighting can't be before 1800, or over a day ahead.
 - A file may be of any type, from 1 byte to 100 MB. A member may keep 10,000 uploads and 10 GB, and
   make 50,000 uploads and reidentifications in all. That last limit doesn't count a moderator's, or
   a reidentification that makes a bird sensitive when it wasn't. Drafts count as uploads, and
-  publishing them counts toward nothing.
+  publishing them counts toward nothing. A swap counts only toward the 10 GB, in place of the old file.
