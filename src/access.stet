@@ -13,6 +13,13 @@ import ./state { moderator_role, State }
 
 pub data Attachment { file: attachments.File, media_type: Text }
 
+// Two attachments have the same one if they'd be downloaded alike.
+pub data Fingerprint { sha256: Text, media_type: Text }
+
+pub fn Attachment.fingerprint(self) -> Fingerprint {
+  Fingerprint { sha256: @file.sha256, media_type: @media_type }
+}
+
 // `publication` is a new id from the change that published the draft. So it sorts among the ids of
 // other uploads and publications by time, even if the clock has been set back.
 pub type Stage = draft | published_at_once | published_later(publication: Text)
@@ -59,6 +66,18 @@ pub fn Upload.publish(edit self, publication: Str) {
   if @is_draft() { @stage = :published_later(publication) }
 }
 
+// A moderator's confirmation was of the old file, so it doesn't pass to a different one.
+pub fn Upload.swap_file(edit self, take attachment: Attachment) {
+  if attachment.fingerprint() != @attachment.fingerprint() { @confirmed_by = none }
+  @attachment = attachment
+}
+
+pub fn Upload.has_same_attachment(self, other: Upload) -> Bool { @attachment == other.attachment }
+
+pub fn Upload.has_same_fingerprint(self, other: Upload) -> Bool {
+  @attachment.fingerprint() == other.attachment.fingerprint()
+}
+
 fn Upload.is_visible_to(self, user_id: Str, is_moderator: Bool) -> Bool {
   not @is_draft() or is_moderator or user_id == @uploader
 }
@@ -75,7 +94,13 @@ pub fn Upload.cell(self) -> Cell {
 
 // Whether the two differ only in what may change after an upload is made.
 pub fn Upload.is_same_sighting(self, other: Upload) -> Bool {
-  self == Upload { ..other, species: @species, confirmed_by: @confirmed_by, stage: @stage }
+  self == Upload {
+    ..other,
+    species: @species,
+    confirmed_by: @confirmed_by,
+    stage: @stage,
+    attachment: @attachment,
+  }
 }
 
 // Whether the two are the same apart from where in its square the point is, and from a file that no
@@ -217,6 +242,19 @@ pub fn upload_to_change(state: State, tx: Tx, id: Str) -> Upload {
   upload = visible_upload(state, tx.user_id, tx.role, id)
   if tx.role < moderator_role and tx.user_id != upload.uploader {
     fail error.forbidden("only its uploader or a moderator can change an upload")
+  }
+
+  upload
+}
+
+// Returns the upload, if the change is for its uploader. Not even a moderator swaps another's file.
+pub fn upload_to_swap(state: State, tx: Tx, id: Str) -> Upload {
+  claim succeeds == (state.uploads.row(id) is some(stored) and tx.user_id == stored.uploader)
+  claim if succeeds { state.uploads.row(id) == result }
+
+  upload = visible_upload(state, tx.user_id, tx.role, id)
+  if tx.user_id != upload.uploader {
+    fail error.forbidden("only its uploader can swap an upload's file")
   }
 
   upload

@@ -1,5 +1,5 @@
 // The routes for downloading a file, and for a moderator's confirmation that it has no location in
-// it. An upload's file is never replaced, so a confirmation is always about the file that was seen.
+// it.
 import error
 import server/attachments
 import server/http { Request, Response, SignedIn, Staff }

@@ -108,6 +108,10 @@ pub fn identify(client: TestClient, id: Str, species: Str) -> Reply {
   client.patch("/uploads/{id}", json.object().put("species", species).finish())
 }
 
+pub fn swap_file(client: TestClient, id: Str, file: Str, media_type: Str = "text/plain") -> Reply {
+  client.with_header("content-type", media_type).put("/uploads/{id}/file", file)
+}
+
 pub fn publish(client: TestClient, ids: [Text]) -> Reply {
   client.post("/drafts/publication", json.object().put("uploads", ids).finish())
 }

@@ -187,8 +187,16 @@ pub State is saved_state.Stored {
     })
 
     kept_true_to_origin =
-      tx.keeps_rule("an upload keeps its true uploader, time, point and file", true_to_origin)
+      tx.keeps_rule("an upload keeps its true uploader, time and point", true_to_origin)
     proved require kept_true_to_origin
+
+    truly_swapped = uploads.all_changes(before.uploads, (_, was, now) => {
+      (some(earlier), some(later)) = (was, now) else return true
+      later.has_same_attachment(earlier) or earlier.uploader == tx.user_id
+    })
+
+    kept_truly_swapped = tx.keeps_rule("only its uploader replaces a file", truly_swapped)
+    proved require kept_truly_swapped
 
     truly_published = uploads.all_changes(before.uploads, (_, was, now) => {
       (some(earlier), some(later)) = (was, now) else return true
@@ -211,13 +219,23 @@ pub State is saved_state.Stored {
 
     truly_confirmed = uploads.all_changes(before.uploads, (_, was, now) => {
       upload = now else return true
+      is_swapped = was is some(earlier) and not upload.has_same_fingerprint(earlier)
       upload.confirmed_by == was?.confirmed_by
+        or (is_swapped and upload.confirmed_by is none)
         or (by_moderator and (upload.confirmed_by is none or upload.confirmed_by == tx.user_id))
     })
 
     kept_truly_confirmed =
       tx.keeps_rule("only a moderator confirms a file, in their own name", truly_confirmed)
     proved require kept_truly_confirmed
+
+    for_one_file = uploads.all_changes(before.uploads, (_, was, now) => {
+      (some(earlier), some(later)) = (was, now) else return true
+      later.confirmed_by is none or later.has_same_fingerprint(earlier)
+    })
+
+    kept_for_one_file = tx.keeps_rule("a confirmation never passes to another file", for_one_file)
+    proved require kept_for_one_file
 
     forgets_nothing = outings.has_all_of(before.outings)
     tx.guard_rule("only a moderator makes an outing forget", by_moderator or forgets_nothing)

@@ -6,10 +6,13 @@ import ./geo { Point }
 import ./species { DayOfYear, Listing, Season }
 
 // Returns the name of the rule that this edit breaks, if any. "mo" is a moderator, and Ann has a
-// published upload, "a", and two drafts in another outing, "d" and the unnamed "u".
+// published upload, "a", and in another outing the confirmed "c", the draft "d" and the unnamed
+// "u".
 fn broken_rule(user_id: Str, make_edit: fn(edit State)) -> Text? {
   var before = State {}
   put_upload(edit before, "a", "ann")
+  put_upload(edit before, "c", "ann", latitude: 5_000_000)
+  confirm_as(edit before, "mo", "c")
   put_upload(edit before, "d", "ann", latitude: 5_000_000, stage: :draft)
   put_upload(edit before, "u", "ann", latitude: 5_000_000, name: none, stage: :draft)
   role = if user_id == "mo" { moderator_role } else { 0 }
@@ -49,13 +52,18 @@ test "only its uploader or a moderator changes an upload" {
     == "only its uploader or a moderator changes an upload"
 }
 
-test "an upload keeps its true uploader, time, point and file" {
-  rule = "an upload keeps its true uploader, time, point and file"
+test "an upload keeps its true uploader, time and point" {
+  rule = "an upload keeps its true uploader, time and point"
   expect broken_rule("bo", state => put_upload(edit state, "b", "bo")) is none
   expect broken_rule("bo", state => put_upload(edit state, "b", "ann")) == rule
   expect broken_rule("mo", state => put_upload(edit state, "a", "mo")) == rule
   expect broken_rule("ann", state => put_upload(edit state, "a", "ann", latitude: 1)) == rule
-  expect broken_rule("ann", state => put_upload(edit state, "a", "ann", file: "y")) == rule
+}
+
+test "only its uploader replaces a file" {
+  expect broken_rule("ann", state => put_upload(edit state, "a", "ann", file: "y")) is none
+  expect broken_rule("mo", state => put_upload(edit state, "a", "ann", file: "y"))
+    == "only its uploader replaces a file"
 }
 
 fn publish_draft(edit state: State) { _ = state.uploads.update("d", upload => upload.publish("p")) }
@@ -128,8 +136,8 @@ test "only a moderator makes an outing forget" {
     == "only a moderator makes an outing forget"
 }
 
-fn confirm_as(edit state: State, moderator: Str) {
-  _ = state.uploads.update("a", upload => { upload.confirmed_by = moderator })
+fn confirm_as(edit state: State, moderator: Str, id: Str = "a") {
+  _ = state.uploads.update(id, upload => { upload.confirmed_by = moderator })
 }
 
 test "only a moderator confirms a file, in their own name" {
@@ -137,6 +145,19 @@ test "only a moderator confirms a file, in their own name" {
   expect broken_rule("mo", state => confirm_as(edit state, "mo")) is none
   expect broken_rule("mo", state => confirm_as(edit state, "max")) == rule
   expect broken_rule("ann", state => confirm_as(edit state, each("ann", "mo"))) == rule
+  expect broken_rule("ann", state => put_upload(edit state, "c", "ann", latitude: 5_000_000))
+    == rule
+}
+
+test "a confirmation never passes to another file" {
+  stays_confirmed = each(true, false)
+  broken = broken_rule("ann", state => {
+    put_upload(edit state, "c", "ann", latitude: 5_000_000, file: "y")
+    if stays_confirmed { confirm_as(edit state, "mo", "c") }
+  })
+
+  expect broken
+    == if stays_confirmed { "a confirmation never passes to another file" } else { none }
 }
 
 // A fake Tx has no members, so it's as if the change had removed them all.

@@ -1,9 +1,11 @@
-// The routes for making, showing, reidentifying and deleting an upload, which may be a draft.
+// The routes for making, showing, reidentifying and deleting an upload, which may be a draft, and
+// for swapping its file.
 import error
 import json { Json }
 import server/attachments
 import server/http { Request, Response, SignedIn }
 import server/rules
+import server/saved_state { Tx }
 import server/verbs { Verbs }
 import ./access { Attachment, Stage, Upload }
 import ./geo { DegreesEast, DegreesNorth, Point }
@@ -17,6 +19,7 @@ pub fn add_routes(edit router: http.Router<Text>) {
   router.with(http.Options { max_body: max_file_bytes, stream_body: true }, group => {
     group.write_stream("POST /uploads", create)
     group.write_stream("POST /drafts", create_draft)
+    group.write_stream("PUT /uploads/:id/file", swap_file)
   })
 
   router.read("GET /uploads/:id", show)
@@ -71,8 +74,7 @@ fn receive(
 
   // A day's grace allows for a camera that's set to the wrong time zone.
   error.check(new.seen_at <= Clock.now() + 24h, "seen_at can't be in the future")
-  media_type: Text = request.header("content-type") else "application/octet-stream"
-  error.check(media_type.size <= 255, "the content type is too long")
+  media_type = media_type_of(request)
   point = Point.from_degrees(new.latitude, new.longitude)
 
   attachments.receive(
@@ -87,15 +89,49 @@ fn receive(
       tx.user_id
     },
     (state, tx, file) => {
-      error.check(file.blob.size > 0, "send the file as the request's body")
+      attachment = attachment_from(file, media_type)
       quotas.count_report(edit state, tx)
       id = tx.new_id()
       if state.uploads.has(id) { panic("a new id is never in use") }
-      attachment = Attachment { file, media_type }
       state.save_upload(id, Upload(tx.user_id, new.species, new.seen_at, point, attachment, stage))
       http.json_of(201, NewUpload { id })
     },
   )
+}
+
+fn media_type_of(request: Request) -> Text {
+  media_type: Text = request.header("content-type") else "application/octet-stream"
+  error.check(media_type.size <= 255, "the content type is too long")
+  media_type
+}
+
+fn attachment_from(file: attachments.File, media_type: Str) -> Attachment {
+  error.check(file.blob.size > 0, "send the file as the request's body")
+  Attachment { file, media_type }
+}
+
+// The body is the new file. The store deletes the old one, since no row holds it any longer.
+fn swap_file(caller: SignedIn<Text>, edit out: http.Stream, request: Request, id: Str) {
+  media_type = media_type_of(request)
+  attachments.receive(
+    request,
+    rules.caller(caller),
+    database.upload_folder(),
+    max_file_bytes,
+    edit out,
+    database,
+    (state, tx) => access.upload_to_swap(state, tx, id).uploader,
+    (state, tx, file) => {
+      save_swap(edit state, tx, id, attachment_from(file, media_type))
+      http.empty(204)
+    },
+  )
+}
+
+fn save_swap(edit state: State, tx: Tx, id: Str, attachment: Attachment) {
+  var upload = access.upload_to_swap(state, tx, id)
+  upload.swap_file(attachment)
+  state.uploads.put(id, upload)
 }
 
 fn show(caller: SignedIn<Text>, request: Request, id: Str) -> UploadView {
