@@ -74,8 +74,10 @@ pub fn Upload.swap_file(edit self, take attachment: Attachment) {
 
 pub fn Upload.has_same_attachment(self, other: Upload) -> Bool { @attachment == other.attachment }
 
+pub fn Upload.has_fingerprint(self, file: Fingerprint) -> Bool { @attachment.fingerprint() == file }
+
 pub fn Upload.has_same_fingerprint(self, other: Upload) -> Bool {
-  @attachment.fingerprint() == other.attachment.fingerprint()
+  @has_fingerprint(other.attachment.fingerprint())
 }
 
 fn Upload.is_visible_to(self, user_id: Str, is_moderator: Bool) -> Bool {

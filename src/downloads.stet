@@ -3,9 +3,11 @@
 import error
 import server/attachments
 import server/http { Request, Response, SignedIn, Staff }
+import server/saved_state { Tx }
 import server/verbs { Verbs }
-import ./access { Attachment }
-import ./state { database, State }
+import ./access { Attachment, Fingerprint }
+import ./inspections { Inspections }
+import ./state { database, moderator_role, State }
 
 pub fn add_routes(edit router: http.Router<Text>) {
   router.stream("GET /uploads/:id/file", download)
@@ -15,6 +17,10 @@ pub fn add_routes(edit router: http.Router<Text>) {
 
 fn download(caller: SignedIn<Text>, edit out: http.Stream, request: Request, id: Str) {
   attachment = database.read(request, state => attachment_for(state, caller, id))
+  if caller.role >= moderator_role and request.method == "GET" {
+    Inspections.begin(caller.id, id, attachment.fingerprint())
+  }
+
   folder = database.upload_folder()
   attachments.send(request, folder, attachment.file, attachment.media_type, id, edit out)
 }
@@ -30,18 +36,36 @@ pub fn attachment_for(state: State, caller: SignedIn<Text>, id: Str) -> Attachme
 }
 
 fn confirm(caller: Staff<Text>, request: Request, id: Str) -> Response {
-  set_confirmed(caller, request, id, true)
+  seen = Inspections.file_seen(caller.id, id)
+  response = database.write(request, caller, (state, tx) => {
+    save_confirmation(edit state, tx, id, seen)
+    http.empty(204)
+  })
+
+  if seen is some(file) and not response.is_repeat { Inspections.end(caller.id, id, file) }
+  response
+}
+
+// `seen` is the file that the moderator has been looking at, if that's known.
+fn save_confirmation(edit state: State, tx: Tx, id: Str, seen: Fingerprint?) {
+  access.check_moderator(tx)
+  var upload = error.found(state.uploads.get(id))
+  if seen is some(file) and not upload.has_fingerprint(file) {
+    fail error.conflict(
+      "the file has been swapped since you downloaded it, so download it again",
+      code: "file_changed",
+    )
+  }
+
+  upload.confirmed_by = tx.user_id
+  state.uploads.put(id, upload)
 }
 
 fn withdraw(caller: Staff<Text>, request: Request, id: Str) -> Response {
-  set_confirmed(caller, request, id, false)
-}
-
-fn set_confirmed(caller: Staff<Text>, request: Request, id: Str, is_confirmed: Bool) -> Response {
   database.write(request, caller, (state, tx) => {
     access.check_moderator(tx)
     var upload = error.found(state.uploads.get(id))
-    upload.confirmed_by = if is_confirmed { tx.user_id } else { none }
+    upload.confirmed_by = none
     state.uploads.put(id, upload)
     http.empty(204)
   })

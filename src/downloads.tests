@@ -1,5 +1,6 @@
+import tasks
 import server/scenarios { anonymous }
-import ./forum { identify, post, precision, with_forum }
+import ./forum { identify, moderator, post, precision, swap_file, with_forum }
 
 with scenarios
 
@@ -43,5 +44,62 @@ test "a deleted upload's file can't be downloaded or confirmed" {
     _ = ann.delete("/uploads/{id}")
     expect ann.get("/uploads/{id}/file").status() == 404
     expect mo.put("/uploads/{id}/confirmation", "").status() == 404
+  })
+}
+
+test "a moderator who was looking at the old file can't confirm the new one until they download it" {
+  with_forum((mo, ann, bo) => {
+    (id, other) = (post(ann, "Hen Harrier"), post(ann, "Robin"))
+    (file, confirmation) = ("/uploads/{id}/file", "/uploads/{id}/confirmation")
+    expect mo.get(file).body == "a photo"
+    expect swap_file(ann, id, "with GPS").status() == 204
+
+    // None of these shows Mo the new file.
+    _ = (mo.call("HEAD", file, ""), mo.get("/uploads/{id}"), mo.get("/uploads/{other}/file"))
+    _ = (ann.get(file), moderator("max").get(file))
+    expect mo.delete(confirmation).status() == 204
+    for _ in 0..2 {
+      refused = mo.put(confirmation, "")
+      expect refused.status() == 409 and refused.text_at("error") == "file_changed"
+    }
+
+    expect bo.get(file).status() == 403
+
+    expect swap_file(ann, id, "clean").status() == 204 and mo.get(file).body == "clean"
+    expect mo.put(confirmation, "").status() == 204 and bo.get(file).body == "clean"
+  })
+}
+
+test "a confirmation ends a moderator's look at a file, and a retry of it doesn't" {
+  with_forum((mo, ann, bo) => {
+    (id, retrying) = (post(ann, "Hen Harrier"), mo.with_header("idempotency-key", "key"))
+    (file, confirmation) = ("/uploads/{id}/file", "/uploads/{id}/confirmation")
+    expect mo.get(file).body == "a photo" and retrying.put(confirmation, "").status() == 204
+    expect swap_file(ann, id, "second").status() == 204
+    expect mo.put(confirmation, "").status() == 204 and bo.get(file).body == "second"
+
+    expect mo.get(file).body == "second" and swap_file(ann, id, "third").status() == 204
+    expect retrying.put(confirmation, "").status() == 204 and bo.get(file).status() == 403
+    expect mo.put(confirmation, "").status() == 409
+  })
+}
+
+test "a swap that races a confirmation of the old file is never confirmed" {
+  with_forum((mo, ann, bo) => {
+    id = post(ann, "Hen Harrier")
+    (file, confirmation) = ("/uploads/{id}/file", "/uploads/{id}/confirmation")
+    expect mo.get(file).body == "a photo"
+    (swapped, confirmed, download) = simulate(
+      only: [],
+      () => tasks.all(
+        () => swap_file(ann, id, "with GPS"),
+        () => mo.put(confirmation, ""),
+        () => bo.get(file),
+      ),
+    )
+
+    expect swapped.status() == 204 and confirmed.status() is 204 | 409
+    expect download.status() == 403 or (confirmed.status() == 204 and download.body == "a photo")
+    expect bo.get(file).status() == 403
   })
 }
