@@ -16,13 +16,29 @@ pub fn add_routes(edit router: http.Router<Text>) {
 }
 
 fn download(caller: SignedIn<Text>, edit out: http.Stream, request: Request, id: Str) {
-  attachment = database.read(request, state => attachment_for(state, caller, id))
-  if caller.role >= moderator_role and request.method == "GET" {
-    Inspections.begin(caller.id, id, attachment.fingerprint())
-  }
-
   folder = database.upload_folder()
-  attachments.send(request, folder, attachment.file, attachment.media_type, id, edit out)
+  loop {
+    attachment = database.read(request, state => attachment_for(state, caller, id))
+    if caller.role >= moderator_role and request.method == "GET" {
+      Inspections.begin(caller.id, id, attachment.fingerprint())
+    }
+
+    attachments.send(
+      request,
+      folder,
+      attachment.file,
+      attachment.media_type,
+      id,
+      edit out,
+    ) catch e {
+      // A swap may delete the file before it's opened. Then start again, with the new one.
+      if out.status() != 0 { fail e }
+      if database.read(request, state => attachment_for(state, caller, id)) == attachment { fail e }
+      continue
+    }
+
+    return
+  }
 }
 
 // privacy.stet's proof is about this, so put any new logic here and not in the handler.

@@ -5,8 +5,8 @@ import server/request_search
 import server/scenarios { Reply, TestClient, anonymous }
 import server/two_worlds
 import ./forum {
-  admin, draft, identify, list_species, log_in, post, precision, publish, sign_up, try_post,
-  with_forum, with_server,
+  admin, draft, identify, list_species, log_in, post, precision, publish, sign_up, swap_file,
+  try_post, with_forum, with_server,
 }
 
 with scenarios
@@ -87,6 +87,7 @@ fn set_up_member(name: Str) -> Customer {
   _ = member.get("/drafts?near_latitude=54&near_longitude=-2")
   _ = publish(member, [draft(member, "Robin")])
   _ = boss.put("/uploads/{id}/confirmation", "")
+  _ = swap_file(member, id, "a better crop by {name}")
   _ = boss.delete("/uploads/{id}/confirmation")
   _ = boss.post("/uploads/{id}/outing/reassessment", "")
   Customer {

@@ -1,7 +1,7 @@
 // Runs generated histories on the server and on a plain model of NOTES.md, and compares what each
 // member is shown after every step. The model calls none of the server's code.
 import server/scenarios { TestClient, kill, start }
-import ./forum { draft, identify, list_species, post, publish, with_forum }
+import ./forum { draft, identify, list_species, post, publish, swap_file, with_forum }
 
 with scenarios
 
@@ -24,6 +24,12 @@ fn Spot.time(self) -> Text { "2026-05-10T0{@hour}:30:00Z" }
 data Sighting { by: Person, bird: Bird, spot: Spot }
 data Draft { by: Person, bird: Bird?, spot: Spot }
 
+table Photo | text: Str       | media_type: Str {
+  first     | "a photo"       | "text/plain"
+  retyped   | "a photo"       | "image/png"
+  cropped   | "a better crop" | "text/plain"
+}
+
 type Picks = List<u8> where it.size <= 3
 
 // An upload is picked by its position, counting round the list as often as it takes.
@@ -33,6 +39,7 @@ type Step =
   | publish(Person, Picks)
   | publish_own_drafts(Person)
   | reidentify(Person, u8, Bird)
+  | swap(Person, u8, Photo)
   | delete(Person, u8)
   | confirm(Person, u8, Bool)
   | reassess(Person, u8)
@@ -41,7 +48,14 @@ type Step =
 
 type Steps = List<Step> where it.size <= 16
 
-data Upload { id: Text, by: Person, bird: Bird?, spot: Spot, is_confirmed: Bool = false }
+data Upload {
+  id: Text,
+  by: Person,
+  bird: Bird?,
+  spot: Spot,
+  photo: Photo = :first,
+  is_confirmed: Bool = false,
+}
 
 data Model {
   uploads: List<Upload> = [],  // oldest first
@@ -152,6 +166,16 @@ fn Model.take_step(edit self, clients: [TestClient], step: Step) {
         @reports.push((@uploads[at].spot, bird))
       }
     }
+    :swap(person, n, photo) => {
+      at = @pick(n) else return
+      upload = copy @uploads[at]
+      status = swap_file(clients[Int(person)], upload.id, photo.text, photo.media_type).status()
+      refusal = if @is_secret_from(person, upload) { 404 } else { 403 }
+      expect status == if person == upload.by { 204 } else { refusal }
+      if status == 204 and photo != upload.photo {
+        @uploads[at] = Upload { ..upload, photo, is_confirmed: false }
+      }
+    }
     :delete(person, n) => {
       at = @pick(n) else return
       status = clients[Int(person)].delete("/uploads/{@uploads[at].id}").status()
@@ -221,8 +245,14 @@ fn Model.expect_listed(
     expect shown.json_at("uploads.{i}.is_protected") == "{is_protected}"
     expect shown.text_at("uploads.{i}.location.precision")
       == if is_hidden { "square" } else { "exact" }
-    expect client.get("/uploads/{upload.id}/file").status()
-      == if is_hidden and not upload.is_confirmed { 403 } else { 200 }
+    expect shown.json_at("uploads.{i}.is_confirmed") == "{upload.is_confirmed}"
+    download = client.get("/uploads/{upload.id}/file")
+    expect download.status() == if is_hidden and not upload.is_confirmed { 403 } else { 200 }
+    if download.status() == 200 {
+      expect download.body == upload.photo.text
+      expect shown.text_at("uploads.{i}.file.media_type") == upload.photo.media_type
+      expect shown.int_at("uploads.{i}.file.size") == upload.photo.text.size
+    }
   }
 }
 

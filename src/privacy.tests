@@ -4,7 +4,7 @@ import server/scenarios { TestClient }
 import server/two_worlds
 import ./forum {
   admin, draft, drafts_found, found, identify, list_species, nest, post, publish, sign_up,
-  try_draft, try_post, with_forum, with_server,
+  swap_file, try_draft, try_post, with_forum, with_server,
 }
 
 with scenarios
@@ -125,6 +125,22 @@ test "no search tells apart two protected uploads in one square" (
       expect both.int_at("uploads.1.distance_metres") == metres
       expect bo.get("{near}&limit=1").text_at("next") == "{metres}.{ids[0]}"
     }
+  })
+}
+
+test "other members learn nothing of the file that replaces a confirmed one" {
+  set_time_limit(5m)
+  two_worlds.run(with_server, worlds => {
+    (boss, ann, bo) = (admin(), sign_up("ann"), sign_up("bo"))
+    _ = list_species(boss, "Hen Harrier")
+    id = post(ann, "Hen Harrier")
+    expect boss.put("/uploads/{id}/confirmation", "").status() == 204
+    _ = worlds.secretly_either(
+      owner: ann,
+      outsiders: [bo],
+      () => swap_file(ann, id, "GPS: here", "image/png"),
+      () => swap_file(ann, id, "GPS: over there", "image/jpeg"),
+    )
   })
 }
 

@@ -1,8 +1,8 @@
 // Swapping an upload's file.
 import tasks
 import server/scenarios {
-  TestClient, anonymous, becomes_true, close, count_files_containing, kill, start, stored_rows,
-  wait, write,
+  TestClient, anonymous, becomes_true, close, count_files_containing, kill, power_loss, start,
+  stored_rows, wait, write,
 }
 import ./forum { draft, found, identify, post, precision, publish, swap_file, try_post, with_forum }
 
@@ -164,5 +164,69 @@ test "a confirmation outlasts a refused swap, a retry, and a swap for the very s
 
     expect swap_file(ann, id, "clean", "text/plain; at=54.1234").status() == 204
     expect is_held_back(bo, id)
+  })
+}
+
+const original = ("a photo", "text/plain")
+const crops: List<(Text, Text)> = [("a better crop", "image/png"), ("sharper still", "image/jpeg")]
+
+test "whatever fails, an upload has one whole file, and an accepted swap is kept" {
+  set_time_limit(5m)
+  with_forum((mo, ann, bo) => {
+    (id, retrying) = (post(ann, "Hen Harrier"), ann.with_header("idempotency-key", "key"))
+    expect mo.put("/uploads/{id}/confirmation", "").status() == 204
+    (text, media_type) = crops[0]
+    reply = simulate(() => swap_file(retrying, id, text, media_type))
+    if file_of(ann, id) == crops[0] {
+      expect is_held_back(bo, id)
+    } else {
+      expect file_of(bo, id) == original and reply.end is not :status(204)
+    }
+
+    expect swap_file(retrying, id, text, media_type).status() == 204
+    power_loss()
+    start([])
+    expect file_of(ann, id) == crops[0]
+  })
+}
+
+test "a download that races two swaps gets one whole file, with its own media type" {
+  with_forum((_, ann, bo) => {
+    id = post(ann, "Robin")
+    (swaps, downloads) = simulate(
+      only: [],
+      () => tasks.all(
+        () => tasks.map_index(2, i => swap_file(ann, id, crops[i].0, crops[i].1)),
+        () => List.filled_by(4, _ => bo.get("/uploads/{id}/file")),
+      ),
+    )
+
+    expect swaps.all(reply => reply.status() == 204) and crops.has(file_of(bo, id))
+    for download in downloads {
+      expect download.status() == 200
+      got = (download.body, download.header("content-type"))
+      expect got == original or crops.has(got)
+    }
+  })
+}
+
+test "a download that's resumed after a swap starts again, and doesn't join two files" {
+  with_forum((_, ann, bo) => {
+    id = post(ann, "Robin")
+    (file, resuming) = ("/uploads/{id}/file", bo.with_header("range", "bytes=2-"))
+    same_file = resuming.with_header("if-range", bo.get(file).header("etag"))
+    expect same_file.get(file).body == "photo"
+    expect swap_file(ann, id, "another").status() == 204
+    expect same_file.get(file).body == "another" and resuming.get(file).body == "another"
+  })
+}
+
+test "a swap keeps what happened to its upload while the file was being sent" {
+  with_forum((mo, ann, bo) => {
+    id = draft(ann, none)
+    begin_raw("swap", swap_head(ann, id, 7) + "sharp")
+    expect identify(mo, id, "Dipper").status() == 204 and publish(ann, [id]).status() == 204
+    expect status_of_raw("swap", "er") == 204
+    expect file_of(bo, id).0 == "sharper" and found(bo, "species=Dipper") == [id]
   })
 }
