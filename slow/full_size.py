@@ -9,6 +9,8 @@ from concurrent.futures import ThreadPoolExecutor
 from urllib.parse import quote
 
 UPLOADS_EACH = 10_000
+MAX_REPORTS = 50_000
+LARGEST_FILE = 100_000_000
 CHAIN = 25_000  # Two of these hold as many reports as one member can ever make.
 PASSWORD = "a long password"
 
@@ -86,6 +88,38 @@ def check_publishing(reader):
     timed("a member with 9,500 drafts leaves", lambda: call(cy, "DELETE", "/me", {"password": PASSWORD}, 204))
 
 
+def check_swapping():
+    """Swaps files for a member who has reached every quota. It takes 10 GB of disk."""
+    di = join("di")
+    ids = fill(UPLOADS_EACH, lambda i: upload(di, 3 * i, 30, 30))
+    fill(MAX_REPORTS - UPLOADS_EACH, lambda i: call(di, "PATCH", f"/uploads/{ids[0]}", {"species": "Wren"}, 204))
+    call(di, "PATCH", f"/uploads/{ids[0]}", {"species": "Wren"}, 403)
+    upload(di, 0, status=403)
+
+    def swap(i, size, status=204):
+        call(di, "PUT", f"/uploads/{ids[i]}/file", bytes(size), status)
+
+    def size_of(i):
+        return call(di, "GET", f"/uploads/{ids[i]}")["file"]["size"]
+
+    # These leave the member with exactly 10 GB.
+    rest = LARGEST_FILE - (UPLOADS_EACH - 100) * len(b"photo")
+    timed("swap in 99 of the largest file", lambda: [swap(i, LARGEST_FILE) for i in range(99)])
+    swap(99, rest)
+    swap(99, rest + 1, 403)
+    assert size_of(99) == rest
+    timed("swap the largest file at the quota", lambda: swap(0, LARGEST_FILE))
+
+    # A smaller file makes room at once, even while the old one is being downloaded.
+    connection = http.client.HTTPConnection("127.0.0.1", PORT, timeout=120)
+    connection.request("GET", f"/uploads/{ids[0]}/file", headers={"authorization": f"Bearer {di}"})
+    download = connection.getresponse()
+    timed("swap it for the smallest", lambda: swap(0, 1))
+    swap(100, LARGEST_FILE)
+    assert size_of(0) == 1 and download.read() == bytes(LARGEST_FILE)
+    connection.close()
+
+
 def check(server, has_drafts):
     boss = call(None, "POST", "/login", {"name": "boss", "password": PASSWORD})["token"]
     members, bo = [join(f"member{i}") for i in range(10)], join("bo")
@@ -151,6 +185,7 @@ def check(server, has_drafts):
     if has_drafts:
         assert call(boss, "GET", f"/drafts?uploader={uploader}")["uploads"] == []
         check_publishing(bo)
+        check_swapping()
     with open(f"/proc/{server.pid}/status") as status:
         print(next(line for line in status if line.startswith("VmHWM")), end="")
 

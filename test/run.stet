@@ -1,4 +1,5 @@
-// Sends the largest allowed file through the built server, and gets it back after a kill.
+// Sends the largest allowed file through the built server, and gets it back after a kill. Then it
+// does the same with a swap.
 import exec
 import json { Json }
 import settings
@@ -69,6 +70,19 @@ fn main() {
 
   _ = boss.request("/uploads/{id}/confirmation", web.Request { method: "PUT" })
   if bo.request("/uploads/{id}/file", download).body != photo { panic("the file has changed") }
+
+  crop = photo.reversed()
+  _ = ann.request("/uploads/{id}/file", web.Request {
+    method: "PUT",
+    body: :bytes("image/png", crop),
+  })
+
+  _ = exec.stop(server, :kill, 0s)
+  server = start()
+  if ann.request("/uploads/{id}/file", download).body != crop { panic("the swap was lost") }
+  if bo.send("/uploads/{id}/file", download).status() != 403 {
+    panic("the old file's confirmation let the new one out")
+  }
 
   if exec.stop(server, :term, 10s) is not :exited(0) { panic("the server didn't stop cleanly") }
 }
