@@ -66,8 +66,19 @@ pub fn Upload.publish(edit self, publication: Str) {
   if @is_draft() { @stage = :published_later(publication) }
 }
 
+// Whether this is `earlier` with the new attachment and nothing else changed, except that it's only
+// still confirmed if the hash and the media type are the same.
+pub spec fn Upload.is_swapped_from(self, earlier: Upload, new: Attachment) -> Bool {
+  is_same = new.file.sha256 == earlier.attachment.file.sha256
+    and new.media_type == earlier.attachment.media_type
+  identical(self, Upload { ..earlier, attachment: new, confirmed_by: @confirmed_by })
+    and @confirmed_by == if is_same { earlier.confirmed_by } else { none }
+}
+
 // A moderator's confirmation was of the old file, so it doesn't pass to a different one.
 pub fn Upload.swap_file(edit self, take attachment: Attachment) {
+  claim @is_swapped_from(old self, attachment)
+
   if attachment.fingerprint() != @attachment.fingerprint() { @confirmed_by = none }
   @attachment = attachment
 }

@@ -64,6 +64,11 @@ fn confirm(caller: Staff<Text>, request: Request, id: Str) -> Response {
 
 // `seen` is the file that the moderator has been looking at, if that's known.
 fn save_confirmation(edit state: State, tx: Tx, id: Str, seen: Fingerprint?) {
+  claim succeeds
+    == (tx.role >= moderator_role
+      and (old state).uploads.row(id) is some(stored)
+      and if seen is some(file) { stored.has_fingerprint(file) })
+
   access.check_moderator(tx)
   var upload = error.found(state.uploads.get(id))
   if seen is some(file) and not upload.has_fingerprint(file) {

@@ -129,6 +129,22 @@ fn swap_file(caller: SignedIn<Text>, edit out: http.Stream, request: Request, id
 }
 
 fn save_swap(edit state: State, tx: Tx, id: Str, attachment: Attachment) {
+  claim succeeds == ((old state).uploads.row(id) is some(was) and was.uploader == tx.user_id)
+  claim if fails { identical(state, old state) }
+  claim if succeeds {
+    (old state).uploads.row(id) is some(was)
+      and state.uploads.row(id) is some(now)
+      and now.is_swapped_from(was, attachment)
+  }
+
+  // Nothing else changes, so no outing does, and no count of reports.
+  claim identical(state, State { ..old state, uploads: state.uploads })
+  claim every other: Text {
+    if other != id {
+      identical(state.uploads.row(other), (old state).uploads.row(other))
+    }
+  }
+
   var upload = access.upload_to_swap(state, tx, id)
   upload.swap_file(attachment)
   state.uploads.put(id, upload)
