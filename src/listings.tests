@@ -82,6 +82,8 @@ fn without_dot_segments(text: Str) -> Text {
 
 fn expect_listable(names: [Text]) {
   with_forum((mo, ann, bo) => {
+    // The forum's own listing would go on protecting any name that contains it.
+    expect mo.delete("/sensitive-species/Hen%20Harrier").status() == 204
     id = post(ann, "Robin")
     for name in names {
       expect identify(mo, id, name).status() == 204
@@ -98,6 +100,8 @@ fn expect_listable(names: [Text]) {
 test "any name that a bird can be given can be listed and removed" (name: species.Name) {
   expect_listable([name])
 }
+
+test "so can a name that contains one that was listed before" { expect_listable(["HenHarriera"]) }
 
 test "so can a name with any ASCII character in it" {
   var names: List<Text> = ["a/../b", "../a", "a//b", "a%2Fb", ".\\a"]
