@@ -76,3 +76,72 @@ These follow README.md or NOTES.md, or are gaps that they name, but each could h
 - Leaving while a draft is being sent, the last admin leaving or demoting themselves, and a moderator
   appointing another.
 - Reassessing 100,000 uploads in one outing, which took 5 to 7 s.
+
+## 2027-01-07, second review, of 00d5616
+
+The code is the same as in the review above, so its bugs 1 and 2 are still open, and the numbers go on
+from there. The people, the listing and the usual place and time are the same too. Everything here was
+seen in the built server.
+
+### Bugs, worst first
+
+**3. An upload that would join two large outings is refused, so its bird protects neither.**
+- Input: list "Hen Harrier" for the whole year. Ten members upload 100,000 Robins at one place, two
+  hours apart, but with one gap of four hours in the middle. That makes two outings of 50,000. Bo
+  uploads a Hen Harrier of five bytes there, in the middle of the gap.
+- Right answer: 201, and both outings are protected (rule 2). The upload is within every limit in
+  NOTES.md. README.md reports on 100,000 uploads, and limits an outing's size only for reassessing it.
+- What it did: 422 `over_cpu` after 0.3 s, on an idle server, with "ask for less at once". So did each
+  retry, a draft, the admin's upload, and a try after a restart. The Robin at the nest two hours earlier
+  was still shown exactly. Two outings of 40,000 were joined at the third try, and two of 30,000 at the
+  first. slow/full_size.py joins two of 25,000, which took 0.22 s here, of the 0.25 s that's allowed.
+
+**4. A member who joined with an email address as their name can never be made a moderator.**
+- Input: `POST /join` with the name "jo@example.org". The admin sends `PUT /moderators/jo@example.org`.
+- Right answer: 204, and Jo is a moderator. The name was accepted, Jo can log in and upload with it, and
+  neither README.md nor NOTES.md limits who can be appointed.
+- What it did: 404 `not_found`, as if there were no such member, also with `%40`, with Jo's id and after
+  a restart. "Jo @ Minsmere" and "jo@home" got the same, while "@jo" and "jo.example.org" worked. No
+  route changes a name, so Jo needs a second account.
+
+### For the owner to decide
+
+These follow README.md or NOTES.md, or are gaps that they name, but each could hurt someone.
+
+- **On a busy day, one rare bird blurs a whole region.** With 1,000 Robins at random over 51 to 54° N,
+  3 to 0° W and twelve hours, one Hen Harrier blurred 785 of them, and each of those files then needs a
+  moderator. Of 2,000 it blurred 1,971, and of 500 only 6. NOTES.md puts this down only to vandals.
+- **Mending one mistake can expose another's nest.** Ann uploads a Hen Harrier and a Robin at the nest,
+  and deletes the Hen Harrier. An hour later, in the next square, Bo uploads an "Osprey", which is also
+  listed. Mo renames that "Buzzard" and reassesses. Ann's Robin is now exact. `protected_for` did name
+  both birds beforehand, but Mo can't have the outing forget just one, and can't undo it.
+- **`POST /uploads?…&is_draft=true` publishes at once,** with 201, though `is_draft` is the field that an
+  upload is shown with. An unknown name in that query is ignored, where one in a JSON body gets 400.
+- **A media type can give a nest away.** Ann sends `image/jpeg; name="nest 54.1234,-2.5678.jpg"`. Mo's
+  download has just `image/jpeg`, and Mo confirms it. Bo is then shown all of it in `file.media_type`.
+- **A sort by distance can skip or repeat an upload** whose outing is protected between two pages. Take
+  four Wrens ten hours apart at 40.06 to 40.09, 3.05, two to a page, from 40.05, 3.05. If the last is
+  protected after the first page, it's on neither. One that was near its square's corner came twice.
+- **A swap ignores `If-Match`.** Ann's swap with the ETag of a file that she'd since replaced got 204,
+  and the newer file was gone.
+- **A download goes on after its file is protected.** Bo began one of 90 MB just before the bird was
+  reidentified, and got the rest over 81 s. A dismissed moderator's was cut off after 29 s.
+- **An admin can't be removed by anyone else.** A second admin gets 403 `outranked` for dismissing the
+  first, and no route changes a password. So whoever learns an admin's password sees every nest until
+  that admin leaves.
+- **Names may look alike.** "mo" and "mо", with a Cyrillic о, can both join, and moderators are appointed
+  by name.
+
+### Tried, with nothing wrong
+
+- Data from the builds of 33d18f0 and dc81b63, opened by this one: protection, confirmations, order,
+  sessions and idempotency keys. The build from before drafts refuses data that has one.
+- A server that's full (`STET_MEMORY=64M`), before and after a restart. Reidentifying, naming a draft and
+  listing still protected a nest, and withdrawing a confirmation worked. Uploads got 507, and logins 503.
+- Swaps that were gzipped, a form, cut short between chunks, or sent with two media types. Each was
+  refused, and left the old file. Eight swaps under stalled downloads, and an upload after 3,000 deletions.
+- A member and a moderator with 10,000 uploads each leaving, then a kill, then someone taking the name.
+  Taking a departed admin's name, or starting with a member's as `ADMIN_NAME`, gives no role.
+- A leap second, fractions of a second before 1970, and odd offsets. A field or a parameter sent twice.
+- A cursor whose upload was deleted, through a restart. Paging through 500 listings with the longest
+  names, and searching, downloading and reidentifying with 11,000 listings of 50 seasons.
