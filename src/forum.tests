@@ -112,6 +112,14 @@ pub fn swap_file(client: TestClient, id: Str, file: Str, media_type: Str = "text
   client.with_header("content-type", media_type).put("/uploads/{id}/file", file)
 }
 
+pub fn etag_of(client: TestClient, id: Str) -> Text {
+  client.get("/uploads/{id}/file").header("etag")
+}
+
+pub fn confirm(client: TestClient, id: Str, if_match: Str) -> Reply {
+  client.with_header("if-match", if_match).put("/uploads/{id}/confirmation", "")
+}
+
 pub fn publish(client: TestClient, ids: [Text]) -> Reply {
   client.post("/drafts/publication", json.object().put("uploads", ids).finish())
 }
