@@ -76,3 +76,76 @@ test "a confirmation of the old file never releases the new one" {
     expect refusal(reply) == changed
   })
 }
+
+table Photo | text: Str | media_type: Str {
+  clean     | "clean"   | "text/plain"
+  retyped   | "clean"   | "image/png"
+  with_gps  | "GPS"     | "text/plain"
+}
+
+type Moderator = mo | boss
+type Look = download | head | resumption | revalidation
+
+// A confirmation picks any ETag that a download has given, counting back from the latest.
+type Step =
+  | swap(Photo)
+  | look(Moderator, Look)
+  | confirm(Moderator, u8)
+  | confirm_unnamed(Moderator)
+  | withdraw(Moderator)
+  | restart
+
+type Steps = List<Step> where it.size <= 12
+
+fn look_at(client: TestClient, id: Str, look: Look, etag: Str) {
+  file = "/uploads/{id}/file"
+  _ = match look {
+    :download => client.get(file)
+    :head => client.call("HEAD", file, "")
+    :resumption => client.with_header("range", "bytes=2-").with_header("if-match", etag).get(file)
+    :revalidation => client.with_header("if-none-match", "*").get(file)
+  }
+}
+
+test "whatever has happened, other members get only a file that a confirmation named" (
+  steps: Steps,
+) {
+  set_time_limit(2m)
+  with_forum((mo, ann, bo) => {
+    (id, moderators) = (post_clean(ann), [mo, admin()])
+    confirmation = "/uploads/{id}/confirmation"
+    var stored = Photo.clean, confirmed: Photo? = none
+    var given: List<(Text, Photo)> = [(etag_of(ann, id), stored)]
+    for step in steps {
+      current = etag_of(ann, id)
+      match step {
+        :swap(photo) => {
+          expect swap_file(ann, id, photo.text, photo.media_type).status() == 204
+          if photo != stored { confirmed = none }
+          stored = photo
+          given.insert(0, (etag_of(ann, id), photo))
+        }
+        :look(by, look) => look_at(moderators[Int(by)], id, look, given[given.size - 1].0)
+        :confirm(by, n) => {
+          (etag, photo) = given[Int(n) % given.size]
+          status = confirm(moderators[Int(by)], id, etag).status()
+          if status == 204 { confirmed = photo }
+          expect status == if etag == current { 204 } else { 412 }
+        }
+        :confirm_unnamed(by) =>
+          expect refusal(moderators[Int(by)].put(confirmation, "")) == not_named
+        :withdraw(by) => {
+          expect moderators[Int(by)].delete(confirmation).status() == 204
+          confirmed = none
+        }
+        :restart => start([])
+      }
+
+      if step is not :swap(_) { expect etag_of(ann, id) == current }
+      expect released(bo, id) == confirmed.map(photo => Text(photo.text))
+      if confirmed is some(photo) {
+        expect bo.get("/uploads/{id}/file").header("content-type") == photo.media_type
+      }
+    }
+  })
+}
