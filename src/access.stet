@@ -1,6 +1,8 @@
 // An upload, and who may see and change it. Its point and its file are private to this module, so
 // no route can get at either without asking here.
+import codec
 import error
+import sha256
 import server/attachments
 import server/http
 import server/saved_state { Tx }
@@ -19,6 +21,10 @@ pub data Fingerprint { sha256: Text, media_type: Text }
 pub fn Attachment.fingerprint(self) -> Fingerprint {
   Fingerprint { sha256: @file.sha256, media_type: @media_type }
 }
+
+// What a download's ETag has between its quotes. A file's hash has a fixed length, so no two
+// fingerprints run together into the same text.
+pub fn Fingerprint.tag(self) -> Text { codec.hex(sha256.sha256("{@sha256} {@media_type}")) }
 
 // `publication` is a new id from the change that published the draft. So it sorts among the ids of
 // other uploads and publications by time, even if the clock has been set back.

@@ -1,12 +1,12 @@
 // The routes for downloading a file, and for a moderator's confirmation that it has no location in
 // it.
 import error
-import server/attachments
 import server/http { Request, Response, SignedIn, Staff }
 import server/saved_state { Tx }
 import server/verbs { Verbs }
 import ./access { Attachment, Fingerprint }
 import ./inspections { Inspections }
+import ./sending
 import ./state { database, moderator_role, State }
 
 pub fn add_routes(edit router: http.Router<Text>) {
@@ -16,21 +16,13 @@ pub fn add_routes(edit router: http.Router<Text>) {
 }
 
 fn download(caller: SignedIn<Text>, edit out: http.Stream, request: Request, id: Str) {
-  folder = database.upload_folder()
   loop {
     attachment = database.read(request, state => attachment_for(state, caller, id))
     if caller.role >= moderator_role and request.method == "GET" {
       Inspections.begin(caller.id, id, attachment.fingerprint())
     }
 
-    attachments.send(
-      request,
-      folder,
-      attachment.file,
-      attachment.media_type,
-      id,
-      edit out,
-    ) catch e {
+    sending.send(request, attachment, id, edit out) catch e {
       // A swap may delete the file before it's opened. Then start again, with the new one.
       if out.status() != 0 { fail e }
       if database.read(request, state => attachment_for(state, caller, id)) == attachment { fail e }
