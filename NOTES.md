@@ -1,10 +1,7 @@
 # Notes
 
 ## Open questions about the spec
-- Should a confirmation have to name the file that it's for? It names only the upload, whose file may
-  now be swapped while a moderator is looking at it. So that today's clients keep working, the server
-  goes by what that moderator last downloaded (see below). But it forgets that at a restart, and can't
-  know of a copy that they got elsewhere. Naming the file would close both gaps in rule 3.
+None.
 
 ## Rules that must always hold
 1. Other members never learn where a protected upload was made more finely than its coarse square:
@@ -25,6 +22,7 @@
 12. Only its uploader ever replaces an upload's file.
 13. An upload always has one whole file, the old or the new, with that file's own size and media type,
     even after a crash or a broken connection. A swap that was accepted isn't lost.
+14. A confirmation only ever releases the file that it names.
 
 ## Other rules
 - Two uploads are close if their squares are the same or touch, and their hours in UTC differ by at
@@ -69,8 +67,10 @@
   number of times, and of two swaps that overlap, the one that finishes last is kept.
 - A confirmation is for one file, lasts through a reidentification, and doesn't reveal the stated
   point. A swap ends it, even in an open outing, unless the bytes and the media type are the same.
-- A moderator who downloads a file, which is then swapped before they confirm it, gets 409
-  `file_changed` until they download the new one. Otherwise they confirm whichever file is there.
+- A file's ETag goes by its bytes and its media type alone, so it's good again if that file is swapped
+  back in. A weak ETag counts as one, but never matches. One without its quotes isn't an ETag.
+- A confirmation that repeats an `Idempotency-Key` gets the first one's 204 and changes nothing,
+  whatever its `If-Match`. So confirm a new file under a new key.
 - Coordinates are rounded to six places. A sighting can't be before 1800, or over a day ahead.
 - A file may be of any type, from 1 byte to 100 MB. A member may keep 10,000 uploads and 10 GB, and
   make 50,000 uploads and reidentifications in all. That last limit doesn't count a moderator's, or

@@ -89,12 +89,20 @@ pub fn Upload.swap_file(edit self, take attachment: Attachment) {
   @attachment = attachment
 }
 
+// Whether this is `earlier` with nothing changed, except that the moderator has confirmed it.
+pub spec fn Upload.is_confirmed_from(self, earlier: Upload, moderator: Text) -> Bool {
+  identical(self, Upload { ..earlier, confirmed_by: moderator })
+}
+
 pub fn Upload.has_same_attachment(self, other: Upload) -> Bool { @attachment == other.attachment }
 
-pub fn Upload.has_fingerprint(self, file: Fingerprint) -> Bool { @attachment.fingerprint() == file }
-
 pub fn Upload.has_same_fingerprint(self, other: Upload) -> Bool {
-  @has_fingerprint(other.attachment.fingerprint())
+  @attachment.fingerprint() == other.attachment.fingerprint()
+}
+
+// Whether a download of its file would give this ETag.
+pub fn Upload.has_etag(self, etag: [u8]) -> Bool {
+  http.Version { tag: @attachment.fingerprint().tag() }.etag().bytes == etag
 }
 
 fn Upload.is_visible_to(self, user_id: Str, is_moderator: Bool) -> Bool {

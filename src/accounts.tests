@@ -1,6 +1,8 @@
 import tasks
 import server/scenarios { day, start, wait }
-import ./forum { admin, draft, list_species, moderator, post, sign_up, with_forum, with_server }
+import ./forum {
+  admin, confirm, draft, etag_of, list_species, moderator, post, sign_up, with_forum, with_server,
+}
 
 with scenarios
 
@@ -95,11 +97,12 @@ test "only an admin appoints and dismisses moderators" {
 test "what a moderator does while being dismissed is either done or refused" {
   with_forum((mo, ann, bo) => {
     (boss, harrier, robin) = (admin(), post(ann, "Hen Harrier"), post(ann, "Robin"))
+    etag = etag_of(mo, harrier)
     (_, confirmed, deleted) = simulate(
       only: [],
       () => tasks.all(
         () => boss.delete("/moderators/mo"),
-        () => mo.put("/uploads/{harrier}/confirmation", ""),
+        () => confirm(mo, harrier, etag),
         () => mo.delete("/uploads/{robin}"),
       ),
     )

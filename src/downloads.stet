@@ -4,8 +4,7 @@ import error
 import server/http { Request, Response, SignedIn, Staff }
 import server/saved_state { Tx }
 import server/verbs { Verbs }
-import ./access { Attachment, Fingerprint }
-import ./inspections { Inspections }
+import ./access { Attachment }
 import ./sending
 import ./state { database, moderator_role, State }
 
@@ -18,10 +17,6 @@ pub fn add_routes(edit router: http.Router<Text>) {
 fn download(caller: SignedIn<Text>, edit out: http.Stream, request: Request, id: Str) {
   loop {
     attachment = database.read(request, state => attachment_for(state, caller, id))
-    if caller.role >= moderator_role and request.method == "GET" {
-      Inspections.begin(caller.id, id, attachment.fingerprint())
-    }
-
     sending.send(request, attachment, id, edit out) catch e {
       // A swap may delete the file before it's opened. Then start again, with the new one.
       if out.status() != 0 { fail e }
@@ -44,30 +39,52 @@ pub fn attachment_for(state: State, caller: SignedIn<Text>, id: Str) -> Attachme
 }
 
 fn confirm(caller: Staff<Text>, request: Request, id: Str) -> Response {
-  seen = Inspections.file_seen(caller.id, id)
-  response = database.write(request, caller, (state, tx) => {
-    save_confirmation(edit state, tx, id, seen)
+  named = sole_etag(request.header_bytes("if-match") else [])
+  database.write(request, caller, (state, tx) => {
+    save_confirmation(edit state, tx, id, named)
     http.empty(204)
   })
-
-  if seen is some(file) and not response.is_repeat { Inspections.end(caller.id, id, file) }
-  response
 }
 
-// `seen` is the file that the moderator has been looking at, if that's known.
-fn save_confirmation(edit state: State, tx: Tx, id: Str, seen: Fingerprint?) {
+// Returns none unless the header is a list of exactly one ETag. A comma between quotes is a part of
+// an ETag, and HTTP ignores a list's empty items.
+fn sole_etag(if_match: [u8]) -> List<u8>? {
+  etag = if_match.trim_chars(list_gaps)
+  quoted = etag.strip_prefix("W/") else etag
+  tag = try (try quoted.strip_prefix("\"")).strip_suffix("\"")
+  if tag.has('"') { none } else { copy etag }
+}
+
+const list_gaps = ascii_set(", \t")
+
+fn save_confirmation(edit state: State, tx: Tx, id: Str, named: List<u8>?) {
   claim succeeds
     == (tx.role >= moderator_role
       and (old state).uploads.row(id) is some(stored)
-      and if seen is some(file) { stored.has_fingerprint(file) })
+      and named is some(etag)
+      and stored.has_etag(etag))
+  claim if fails { identical(state, old state) }
+
+  // The file that was named is confirmed, and nothing else changes.
+  claim if succeeds {
+    (old state).uploads.row(id) is some(was)
+      and state.uploads.row(id) is some(now)
+      and now.is_confirmed_from(was, tx.user_id)
+  }
+
+  claim identical(state, State { ..old state, uploads: state.uploads })
+  claim state.uploads.differs_only_at((old state).uploads, id)
 
   access.check_moderator(tx)
   var upload = error.found(state.uploads.get(id))
-  if seen is some(file) and not upload.has_fingerprint(file) {
-    fail error.conflict(
-      "the file has been swapped since you downloaded it, so download it again",
-      code: "file_changed",
-    )
+  etag = named else fail error.new(
+    428,
+    "send the ETag of the file that you checked, in If-Match",
+    code: "file_not_named",
+  )
+
+  if not upload.has_etag(etag) {
+    fail error.new(412, "that isn't the upload's file, so download it again", code: "file_changed")
   }
 
   upload.confirmed_by = tx.user_id

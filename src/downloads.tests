@@ -1,6 +1,6 @@
 import tasks
 import server/scenarios { anonymous }
-import ./forum { etag_of, identify, moderator, post, precision, swap_file, with_forum }
+import ./forum { approve, etag_of, identify, post, precision, swap_file, with_forum }
 
 with scenarios
 
@@ -12,9 +12,9 @@ test "a protected file is held back from other members until a moderator confirm
     expect bo.get(file).status() == 403 and bo.get(file).text_at("error") == "unconfirmed"
     expect bo.call("HEAD", file, "").status() == 403
     expect not bo.get("/uploads/{id}").body.contains("\"file\"")
-    expect ann.put(confirmation, "").status() == 403
+    expect approve(ann, id).status() == 403
 
-    expect mo.put(confirmation, "").status() == 204
+    expect approve(mo, id).status() == 204
     expect bo.get(file).body == "a photo" and bo.get("/uploads/{id}").int_at("file.size") == 7
     expect precision(bo, id) == "square"
     expect anonymous().get(file).status() == 401
@@ -32,7 +32,7 @@ test "an open file is held back once its outing is protected, and each needs its
     expect open.body == "a photo" and open.header("cache-control").contains("no-store")
 
     _ = identify(mo, buzzard, "Hen Harrier")
-    _ = mo.put("/uploads/{buzzard}/confirmation", "")
+    _ = approve(mo, buzzard)
     expect bo.get("/uploads/{buzzard}/file").status() == 200
     expect bo.get("/uploads/{robin}/file").status() == 403
   })
@@ -90,59 +90,40 @@ test "a file keeps its media type, unless a browser might run it" {
   })
 }
 
-test "a moderator who was looking at the old file can't confirm the new one until they download it" {
-  with_forum((mo, ann, bo) => {
-    (id, other) = (post(ann, "Hen Harrier"), post(ann, "Robin"))
-    (file, confirmation) = ("/uploads/{id}/file", "/uploads/{id}/confirmation")
-    expect mo.get(file).body == "a photo"
-    expect swap_file(ann, id, "with GPS").status() == 204
-
-    // None of these shows Mo the new file.
-    _ = (mo.call("HEAD", file, ""), mo.get("/uploads/{id}"), mo.get("/uploads/{other}/file"))
-    _ = (ann.get(file), moderator("max").get(file))
-    expect mo.delete(confirmation).status() == 204
-    for _ in 0..2 {
-      refused = mo.put(confirmation, "")
-      expect refused.status() == 409 and refused.text_at("error") == "file_changed"
-    }
-
-    expect bo.get(file).status() == 403
-
-    expect swap_file(ann, id, "clean").status() == 204 and mo.get(file).body == "clean"
-    expect mo.put(confirmation, "").status() == 204 and bo.get(file).body == "clean"
-  })
-}
-
-test "a confirmation ends a moderator's look at a file, and a retry of it doesn't" {
+test "a retry of a confirmation doesn't release a file that was swapped in since" {
   with_forum((mo, ann, bo) => {
     (id, retrying) = (post(ann, "Hen Harrier"), mo.with_header("idempotency-key", "key"))
-    (file, confirmation) = ("/uploads/{id}/file", "/uploads/{id}/confirmation")
-    expect mo.get(file).body == "a photo" and retrying.put(confirmation, "").status() == 204
+    (file, etag) = ("/uploads/{id}/file", etag_of(mo, id))
+    expect forum.confirm(retrying, id, etag).status() == 204
     expect swap_file(ann, id, "second").status() == 204
-    expect mo.put(confirmation, "").status() == 204 and bo.get(file).body == "second"
-
-    expect mo.get(file).body == "second" and swap_file(ann, id, "third").status() == 204
-    expect retrying.put(confirmation, "").status() == 204 and bo.get(file).status() == 403
-    expect mo.put(confirmation, "").status() == 409
+    expect forum.confirm(retrying, id, etag).status() == 204 and bo.get(file).status() == 403
+    expect forum.confirm(mo, id, etag).status() == 412
+    expect approve(mo, id).status() == 204 and bo.get(file).body == "second"
   })
 }
 
 test "a swap that races a confirmation of the old file is never confirmed" {
   with_forum((mo, ann, bo) => {
     id = post(ann, "Hen Harrier")
-    (file, confirmation) = ("/uploads/{id}/file", "/uploads/{id}/confirmation")
-    expect mo.get(file).body == "a photo"
+    (file, etag) = ("/uploads/{id}/file", etag_of(mo, id))
     (swapped, confirmed, download) = simulate(
       only: [],
       () => tasks.all(
         () => swap_file(ann, id, "with GPS"),
-        () => mo.put(confirmation, ""),
+        () => forum.confirm(mo, id, etag),
         () => bo.get(file),
       ),
     )
 
-    expect swapped.status() == 204 and confirmed.status() is 204 | 409
+    expect swapped.status() == 204 and confirmed.status() is 204 | 412
     expect download.status() == 403 or (confirmed.status() == 204 and download.body == "a photo")
     expect bo.get(file).status() == 403
   })
+}
+
+test "If-Match names a file only if it has exactly one ETag" {
+  etag: Text = each(`"a"`, `""`, `"a,b"`, `W/"a"`, `"*"`)
+  for header in [etag, " {etag} ", ", {etag},"] { expect sole_etag(header) == copy etag.bytes }
+  expect sole_etag(each("", "*", "a", `"`, `"a`, `a"`, `"a", "b"`, `"a", "a"`, `"a", *`, `*, "a"`))
+    is none
 }

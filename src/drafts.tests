@@ -1,8 +1,8 @@
 // Who sees a draft, and what it does to its outing.
 import server/scenarios { anonymous, kill, set_disk_fault, start, stored_rows }
 import ./forum {
-  draft, drafts_found, found, identify, list_species, post, precision, protected_for, try_draft,
-  with_forum,
+  approve, draft, drafts_found, found, identify, list_species, post, precision, protected_for,
+  try_draft, with_forum,
 }
 
 with scenarios
@@ -10,9 +10,7 @@ with scenarios
 test "other members are answered for a draft just as for an id that doesn't exist" {
   with_forum((mo, ann, bo) => {
     id = draft(ann, each("Robin", "Hen Harrier"))
-    if each(true, false) {
-      expect mo.put("/uploads/{id}/confirmation", "").status() == 204
-    }
+    if each(true, false) { expect approve(mo, id).status() == 204 }
 
     for (method, path, body, status) in [
       ("GET", "/uploads/ID", "", 404),

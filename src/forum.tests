@@ -120,6 +120,11 @@ pub fn confirm(client: TestClient, id: Str, if_match: Str) -> Reply {
   client.with_header("if-match", if_match).put("/uploads/{id}/confirmation", "")
 }
 
+// Downloads the file, and confirms what was sent.
+pub fn approve(moderator: TestClient, id: Str) -> Reply {
+  confirm(moderator, id, etag_of(moderator, id))
+}
+
 pub fn publish(client: TestClient, ids: [Text]) -> Reply {
   client.post("/drafts/publication", json.object().put("uploads", ids).finish())
 }

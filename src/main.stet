@@ -10,7 +10,6 @@ import server/members
 import server/saved_state
 import ./accounts
 import ./downloads
-import ./inspections { Inspections, OpenInspections }
 import ./listings
 import ./privacy
 import ./publications
@@ -43,8 +42,7 @@ pub fn main() {
 
   // Check the settings first, since opening the data may upgrade it, and that can't be undone.
   http_config.validate(host)
-  with saved_state.Store = database.open(saved_state.Options { files: quotas.file_quota }),
-      Inspections = OpenInspections() {
+  with saved_state.Store = database.open(saved_state.Options { files: quotas.file_quota }) {
     members.add_admin_from_env("ADMIN_NAME", "ADMIN_PASSWORD", database, role: admin_role)
     cores.each(config.core_count(port), _ => {
       http.serve(

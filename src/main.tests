@@ -5,8 +5,8 @@ import server/request_search
 import server/scenarios { Reply, TestClient, anonymous }
 import server/two_worlds
 import ./forum {
-  admin, draft, identify, list_species, log_in, post, precision, publish, sign_up, swap_file,
-  try_post, with_forum, with_server,
+  admin, approve, draft, identify, list_species, log_in, post, precision, publish, sign_up,
+  swap_file, try_post, with_forum, with_server,
 }
 
 with scenarios
@@ -86,7 +86,7 @@ fn set_up_member(name: Str) -> Customer {
   _ = member.get("/drafts?south=50&west=-5&north=60&east=0")
   _ = member.get("/drafts?near_latitude=54&near_longitude=-2")
   _ = publish(member, [draft(member, "Robin")])
-  _ = boss.put("/uploads/{id}/confirmation", "")
+  _ = approve(boss, id)
   _ = swap_file(member, id, "a better crop by {name}")
   _ = boss.delete("/uploads/{id}/confirmation")
   _ = boss.post("/uploads/{id}/outing/reassessment", "")

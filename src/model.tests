@@ -1,7 +1,9 @@
 // Runs generated histories on the server and on a plain model of NOTES.md, and compares what each
 // member is shown after every step. The model calls none of the server's code.
 import server/scenarios { TestClient, kill, start }
-import ./forum { draft, identify, list_species, post, publish, swap_file, with_forum }
+import ./forum {
+  confirm, draft, etag_of, identify, list_species, post, publish, swap_file, with_forum,
+}
 
 with scenarios
 
@@ -30,6 +32,9 @@ table Photo | text: Str       | media_type: Str {
   cropped   | "a better crop" | "text/plain"
 }
 
+// Which ETag a confirmation gives: that of the upload's file now, or of its first one.
+type Naming = current | first | nothing
+
 type Picks = List<u8> where it.size <= 3
 
 // An upload is picked by its position, counting round the list as often as it takes.
@@ -41,7 +46,8 @@ type Step =
   | reidentify(Person, u8, Bird)
   | swap(Person, u8, Photo)
   | delete(Person, u8)
-  | confirm(Person, u8, Bool)
+  | confirm(Person, u8, Naming)
+  | withdraw(Person, u8)
   | reassess(Person, u8)
   | list(Bird, Bool)
   | crash
@@ -53,6 +59,7 @@ data Upload {
   by: Person,
   bird: Bird?,
   spot: Spot,
+  first_etag: Text,
   photo: Photo = :first,
   is_confirmed: Bool = false,
 }
@@ -138,13 +145,13 @@ fn Model.take_step(edit self, clients: [TestClient], step: Step) {
   match step {
     :upload(Sighting { by, bird, spot }) => {
       id = post(clients[Int(by)], bird.name, spot.place(), spot.time())
-      @uploads.push(Upload { id, by, bird, spot })
+      @uploads.push(Upload { id, by, bird, spot, first_etag: etag_of(clients[Int(by)], id) })
       @published.push(id)
       @reports.push((spot, bird))
     }
     :draft(Draft { by, bird, spot }) => {
       id = draft(clients[Int(by)], bird?.name, spot.place(), spot.time())
-      @uploads.push(Upload { id, by, bird, spot })
+      @uploads.push(Upload { id, by, bird, spot, first_etag: etag_of(clients[Int(by)], id) })
       @reports.push((spot, bird))
     }
     :publish(person, picks) => {
@@ -182,12 +189,26 @@ fn Model.take_step(edit self, clients: [TestClient], step: Step) {
       expect status == @status_of_change(person, @uploads[at])
       if status == 204 { @uploads.remove(at) }
     }
-    :confirm(person, n, is_confirmed) => {
+    :confirm(person, n, naming) => {
       edit upload = @uploads[@pick(n) else return]
-      (client, path) = (clients[Int(person)], "/uploads/{upload.id}/confirmation")
-      status = (if is_confirmed { client.put(path, "") } else { client.delete(path) }).status()
+      (client, current) = (clients[Int(person)], etag_of(clients[Int(upload.by)], upload.id))
+      (reply, for_a_moderator) = match naming {
+        :current => (confirm(client, upload.id, current), 204)
+        :first => (
+          confirm(client, upload.id, upload.first_etag),
+          if upload.photo is :first { 204 } else { 412 },
+        )
+        :nothing => (client.put("/uploads/{upload.id}/confirmation", ""), 428)
+      }
+
+      expect reply.status() == if person == :mo { for_a_moderator } else { 403 }
+      if reply.status() == 204 { upload.is_confirmed = true }
+    }
+    :withdraw(person, n) => {
+      edit upload = @uploads[@pick(n) else return]
+      status = clients[Int(person)].delete("/uploads/{upload.id}/confirmation").status()
       expect status == if person == :mo { 204 } else { 403 }
-      if status == 204 { upload.is_confirmed = is_confirmed }
+      if status == 204 { upload.is_confirmed = false }
     }
     :reassess(person, n) => {
       upload = copy @uploads[@pick(n) else return]

@@ -3,7 +3,7 @@
 import server/scenarios { TestClient }
 import server/two_worlds
 import ./forum {
-  admin, draft, drafts_found, found, identify, list_species, nest, post, publish, sign_up,
+  admin, approve, draft, drafts_found, found, identify, list_species, nest, post, publish, sign_up,
   swap_file, try_draft, try_post, with_forum, with_server,
 }
 
@@ -55,9 +55,9 @@ fn Story.play(self, boss: TestClient, ann: TestClient, id: Str) {
     :reidentified => _ = identify(boss, id, "Hen Harrier")
     :reidentified_and_back => for name in ["Hen Harrier", "Robin"] { _ = identify(ann, id, name) }
     :beside_a_deleted_nest => _ = ann.delete("/uploads/{post(ann, "Hen Harrier", nest, time)}")
-    :confirmed => expect boss.put(confirmation, "").status() == 204
+    :confirmed => expect approve(boss, id).status() == 204
     :confirmation_withdrawn => {
-      expect boss.put(confirmation, "").status() == 204
+      expect approve(boss, id).status() == 204
       expect boss.delete(confirmation).status() == 204
     }
     :reassessed => {
@@ -134,7 +134,7 @@ test "other members learn nothing of the file that replaces a confirmed one" {
     (boss, ann, bo) = (admin(), sign_up("ann"), sign_up("bo"))
     _ = list_species(boss, "Hen Harrier")
     id = post(ann, "Hen Harrier")
-    expect boss.put("/uploads/{id}/confirmation", "").status() == 204
+    expect approve(boss, id).status() == 204
     _ = worlds.secretly_either(
       owner: ann,
       outsiders: [bo],
@@ -152,7 +152,7 @@ test "other members can't tell that a draft exists, even when the rest of its wa
     first = draft(ann, "Robin")
     secret = worlds.secretly(owner: ann, outsiders: [bo], () => {
       made = try_draft(ann, "Dipper")
-      expect boss.put("/uploads/{made.text_at("id")}/confirmation", "").status() == 204
+      expect approve(boss, made.text_at("id")).status() == 204
       made
     })
 

@@ -1,7 +1,8 @@
 import tasks
 import server/scenarios { anonymous, day, kill, move_clock, start, stored_rows }
 import ./forum {
-  all_pages, draft, drafts_found, found, identify, post, precision, publish, sign_up, with_forum,
+  all_pages, approve, draft, drafts_found, found, identify, post, precision, publish, sign_up,
+  with_forum,
 }
 
 with scenarios
@@ -70,7 +71,7 @@ test "the most recently published come first, even if the clock is set back" {
 
     // Nothing else moves an upload.
     expect identify(ann, walk[0], "Dipper").status() == 204
-    expect mo.put("/uploads/{walk[1]}/confirmation", "").status() == 204
+    expect approve(mo, walk[1]).status() == 204
     for limit in [1, 2, 3, 50] {
       expect all_pages(bo, "/uploads?limit={limit}")
         == [late, afterward] + walk.reversed() + [meanwhile]
@@ -129,7 +130,7 @@ test "a walk is sent in private, checked and published in one step" {
       == `{"protected_for":["Hen Harrier"]}`
 
     // The rest of the walk is published without it.
-    expect mo.put("/uploads/{a}/confirmation", "").status() == 204
+    expect approve(mo, a).status() == 204
     expect cy.get("/uploads/{a}/file").status() == 404 and cy.get("/uploads/{a}").status() == 404
     e = post(bo, "Robin", "50,0")
     expect publish(ann, [b, a]).status() == 204

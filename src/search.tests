@@ -1,6 +1,6 @@
 import random
 import server/scenarios
-import ./forum { found, post, with_forum }
+import ./forum { approve, found, post, with_forum }
 
 with scenarios
 
@@ -31,7 +31,7 @@ test "uploads are listed newest first, and can be filtered" {
     expect found(bo, "uploader={ann_id}") == [city_robin, harrier]
     expect found(bo, "outing_of={robin}") == [robin, harrier]
 
-    _ = mo.put("/uploads/{harrier}/confirmation", "")
+    _ = approve(mo, harrier)
     expect found(mo, "awaiting_confirmation=true") == [robin]
   })
 }

@@ -4,7 +4,9 @@ import server/scenarios {
   TestClient, anonymous, becomes_true, close, count_files_containing, kill, power_loss, start,
   stored_rows, wait, write,
 }
-import ./forum { draft, found, identify, post, precision, publish, swap_file, try_post, with_forum }
+import ./forum {
+  approve, draft, found, identify, post, precision, publish, swap_file, try_post, with_forum,
+}
 
 with scenarios
 
@@ -125,14 +127,14 @@ test "a swap ends a confirmation, even one from while the new file was being sen
   with_forum((mo, ann, bo) => {
     id = post(ann, "Hen Harrier")
     begin_raw("swap", swap_head(ann, id, 8) + "with")
-    expect mo.put("/uploads/{id}/confirmation", "").status() == 204
+    expect approve(mo, id).status() == 204
     expect file_of(bo, id).0 == "a photo"
     expect status_of_raw("swap", " GPS") == 204
     kill()
     start([])
     expect is_held_back(bo, id) and found(mo, "awaiting_confirmation=true") == [id]
 
-    expect mo.put("/uploads/{id}/confirmation", "").status() == 204
+    expect approve(mo, id).status() == 204
     expect file_of(bo, id).0 == "with GPS"
   })
 }
@@ -140,7 +142,7 @@ test "a swap ends a confirmation, even one from while the new file was being sen
 test "a swap ends a confirmation before the upload is published or protected" {
   with_forum((mo, ann, bo) => {
     id = if each(true, false) { post(ann, "Robin") } else { draft(ann, "Robin") }
-    expect mo.put("/uploads/{id}/confirmation", "").status() == 204
+    expect approve(mo, id).status() == 204
     expect swap_file(ann, id, "with GPS").status() == 204
     expect publish(ann, [id]).status() == 204
     _ = post(ann, "Hen Harrier")
@@ -155,7 +157,7 @@ test "a confirmation outlasts a refused swap, a retry, and a swap for the very s
       expect swap_file(client, id, file).status() == 204
     }
 
-    expect mo.put("/uploads/{id}/confirmation", "").status() == 204
+    expect approve(mo, id).status() == 204
     expect swap_file(ann, id, "").status() == 400
     for (client, file) in [(retrying, "with GPS"), (ann, "clean")] {
       expect swap_file(client, id, file).status() == 204
@@ -174,7 +176,7 @@ test "whatever fails, an upload has one whole file, and an accepted swap is kept
   set_time_limit(5m)
   with_forum((mo, ann, bo) => {
     (id, retrying) = (post(ann, "Hen Harrier"), ann.with_header("idempotency-key", "key"))
-    expect mo.put("/uploads/{id}/confirmation", "").status() == 204
+    expect approve(mo, id).status() == 204
     (text, media_type) = crops[0]
     reply = simulate(() => swap_file(retrying, id, text, media_type))
     if file_of(ann, id) == crops[0] {

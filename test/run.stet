@@ -68,7 +68,12 @@ fn main() {
     panic("an unconfirmed file was sent")
   }
 
-  _ = boss.request("/uploads/{id}/confirmation", web.Request { method: "PUT" })
+  etag = boss.request("/uploads/{id}/file", download).header("etag") else panic("there's no ETag")
+  _ = boss.request("/uploads/{id}/confirmation", web.Request {
+    method: "PUT",
+    headers: [("if-match", etag)],
+  })
+
   if bo.request("/uploads/{id}/file", download).body != photo { panic("the file has changed") }
 
   crop = photo.reversed()
