@@ -38,6 +38,28 @@ test "a listing protects its bird in capitals, without accents and with any apos
   })
 }
 
+test "a listing protects its bird without its special letters, but not in another spelling" {
+  with_forum((mo, ann, bo) => {
+    for name in ["Havørn", "Blotniak zbozowy", "Œdicnème criard"] {
+      expect list_species(mo, name).status() == 200
+    }
+
+    b = post(ann, "juv. HAVORN", "60.1234,5.5678")
+    c = post(ann, "Błotniak zbożowy", "52.1234,21.5678")
+    d = post(ann, "Oedicneme criard", "47.1234,1.5678")
+    e = post(ann, "Havoern", "62.1234,6.5678")
+    for id in [b, c, d] { expect precision(bo, id) == "square" }
+    expect precision(bo, e) == "exact"
+    expect found(bo, "species=Blotniak%20zbozowy") == [c]
+
+    // Each spelling is a listing of its own.
+    expect list_species(mo, "Havorn", "01-01", "01-31").status() == 200
+    listed = bo.get("/sensitive-species")
+    expect listed.contains("Havørn") and listed.contains("Havorn")
+    expect precision(bo, b) == "square" and protected_for(mo, b) == ["Havørn"]
+  })
+}
+
 test "a listed bird with a word added to its name protects its outing" {
   with_forum((mo, ann, bo) => {
     robin = post(ann, "Robin", "54.1240,-2.5670")
