@@ -70,6 +70,65 @@ test "a listing protects its bird however any letter of its name is typed" {
   }
 }
 
+const plain_spellings: List<(Text, Text)> = [
+  ("ł", "l"),
+  ("ø", "o"),
+  ("đ", "d"),
+  ("ð", "d"),
+  ("ħ", "h"),
+  ("ŧ", "t"),
+  ("æ", "ae"),
+  ("œ", "oe"),
+  ("þ", "th"),
+]
+
+// As it's typed on a keyboard that has no accents, and none of those letters.
+fn typed_plainly(name: Str) -> Text {
+  var typed = unicode.lower(without_accents(unicode.nfkc(name)))
+  for (letter, plain) in plain_spellings { typed = typed.replace(letter, plain) }
+  typed
+}
+
+// This reaches capitals, and letters that are made from the special ones, such as ǿ and ǣ.
+test "a name is matched to its plain spelling, in either direction, whatever letter it has" {
+  set_time_limit(2m)
+  for letter in every_letter() {
+    name = "Hen {letter} Harrier"
+    typed = typed_plainly(name)
+    if typed == "hen {letter} harrier" { continue }
+    expect protects(name, typed) and protects(typed, name)
+    expect likeness_of(key_of(name)) == likeness_of(key_of(typed))
+  }
+}
+
+type Piece = a | e | o | t | h | ae | oe | thorn | slashed_o
+type Pieces = List<Piece> where 1 <= it.size <= 4
+
+fn joined(pieces: Pieces) -> Name {
+  pieces.map(piece => ["a", "e", "o", "t", "h", "æ", "œ", "þ", "ø"][Int(piece)]).join("")
+}
+
+// A letter that counts as two changes a name's length, which decides how it's matched.
+test "a listing protects what matches it as it's spelled, and just what matches it plainly" (
+  listed: Pieces,
+  other: Pieces,
+) {
+  name = joined(listed)
+  for bird in [
+    name,
+    joined(other),
+    "{joined(other)}{name}",
+    "{typed_plainly(name)}{joined(other)}",
+  ] {
+    if bird == name or (name.char_count() >= 3 and bird.contains(name)) {
+      expect protects(name, bird)
+    }
+
+    (part, whole) = (typed_plainly(name), typed_plainly(bird))
+    expect protects(name, bird) == if part.size < 3 { whole == part } else { whole.contains(part) }
+  }
+}
+
 test "a listing protects its bird with any apostrophe, or with none" {
   marks: List<Text> = ["", "'", "‘", "’", "`", "´", "′", "ʹ", "ʻ", "ʼ", "ʽ", "ʾ", "ʿ", "ˈ", "ꞌ"]
   expect protects("Montagu{each(marks)}s Harrier", "Montagu{each(marks)}s Harrier")
