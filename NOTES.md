@@ -45,7 +45,8 @@ None.
 - A season goes by when the bird was seen, so its outing stays protected after the season ends. It
   includes both of its days, in any time zone, and may run over the new year.
 - A name's length, for matching a listing, is counted in the letters and digits that are compared.
-  So "ʻIo" and "तोता" have two. A Korean syllable counts as the two or three letters that it's made of.
+  So "ʻIo" and "तोता" have two. A Korean syllable counts as the two or three letters that it's made of,
+  and æ, œ or þ as two.
 - A search's `species` is compared in the same way as a listing, but with the whole name.
 - A listing is replaced or removed only by its own name, ignoring case, spaces and punctuation. One
   listed name may contain another. A name that differs from a listed one only in vowel signs or other

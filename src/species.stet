@@ -44,12 +44,21 @@ pub fn spelling_of(name: Str) -> Text {
 // to blur a common bird than to show a rare one.
 pub data Likeness { chars: List<Char> }
 
-// Also drops accents and apostrophes, and makes a letter's wide and narrow forms the same.
+// Also drops accents and apostrophes, makes a letter's wide and narrow forms the same, and spells
+// out the Latin letters that Unicode doesn't take apart.
 pub fn likeness_of(key: Key) -> Likeness {
   var kept = List<Char>()
   for c in unicode.fold_full(unicode.nfkd(Text(key))).chars {
     match c {
-      'ı' => kept.push('i')              // Both have the capital I.
+      'ı' => kept.push('i')  // Both have the capital I.
+      'ł' => kept.push('l')
+      'ø' => kept.push('o')
+      'đ' | 'ð' => kept.push('d')
+      'ħ' => kept.push('h')
+      'ŧ' => kept.push('t')
+      'æ' => kept.extend(['a', 'e'])
+      'œ' => kept.extend(['o', 'e'])
+      'þ' => kept.extend(['t', 'h'])
       '\u{2b9}'..='\u{2ff}' | 'ꞌ' => {}  // Unicode calls these apostrophes and accents letters.
       else => if unicode.is_letter(c) or c.is_digit() { kept.push(c) }
     }
