@@ -1,5 +1,7 @@
+import json
 import tasks
-import server/scenarios { day, start, wait }
+import unicode
+import server/scenarios { Reply, TestClient, anonymous, as_user, day, start, wait }
 import ./forum {
   admin, confirm, draft, etag_of, list_species, moderator, post, sign_up, with_forum, with_server,
 }
@@ -91,6 +93,52 @@ test "only an admin appoints and dismisses moderators" {
 
     expect boss.delete("/moderators/mo").status() == 204
     expect list_species(mo, "Osprey").status() == 403
+  })
+}
+
+fn enter(path: Str, name: Str) -> Reply {
+  anonymous()
+    .post(path, json.object().put("name", name).put("password", "a long password").finish())
+}
+
+// Returns false if nobody may join with that name.
+fn joins_and_serves(boss: TestClient, name: Str) -> Bool {
+  joined = enter("/join", name)
+  if joined.status() == 400 { return false }
+  expect joined.status() == 200
+  for (method, status) in [("PUT", 200), ("DELETE", 403)] {
+    expect boss.call(method, "/moderators/{name.percent_encode()}", "").status() == 204
+    member = as_user("member").with_login(enter("/login", name))
+    expect list_species(member, "Osprey").status() == status
+  }
+
+  true
+}
+
+test "a member who's named with an email address is appointed and dismissed" {
+  with_server(() => {
+    boss = admin()
+    for name in ["jo@example.org", "Jo @ Minsmere"] { expect joins_and_serves(boss, name) }
+    expect boss.put("/moderators/nobody%40example.org", "").status() == 404
+  })
+}
+
+test "so is one with any ASCII character in their name" {
+  set_time_limit(2m)
+  with_server(() => {
+    boss = admin()
+    for byte in 0..128 {
+      c = Char(u8(byte))
+      for name in ["{c}{byte}", "{byte}{c}2F", "jo{byte}{c}", "jo{byte}{c}@example.org"] {
+        _ = joins_and_serves(boss, name)
+      }
+    }
+  })
+}
+
+test "so is one with any other name" (name: Text) {
+  with_server(() => {
+    if unicode.name_key(name) != "boss" { _ = joins_and_serves(admin(), name) }
   })
 }
 
