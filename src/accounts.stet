@@ -64,7 +64,9 @@ fn dismiss(caller: Staff<Text>, request: Request, name: Str) -> Response {
 fn set_role(caller: Staff<Text>, request: Request, name: Str, role: Int) -> Response {
   if caller.role < admin_role { fail error.forbidden("only an admin chooses the moderators") }
   database.write(request, caller, (_, tx) => {
-    member = error.found(tx.members.by_name(name))
+    // `by_name` skips a name that looks like an email address until that's been confirmed. Here a
+    // name is only a name, and nothing confirms one.
+    member = error.found(tx.members.any_by_name(name))
     members.set_role(edit tx, member.id, role, members.as_staff(caller), database)
     http.empty(204)
   })
