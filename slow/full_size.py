@@ -4,68 +4,19 @@ the second time half of the uploads are drafts.
 
 Usage: slow/full_size.py PROGRAM
 """
-import datetime, http.client, json, os, random, socket, subprocess, sys, tempfile, time
-from concurrent.futures import ThreadPoolExecutor
+import os, random, sys, time
 from urllib.parse import quote
 
-UPLOADS_EACH = 10_000
-MAX_REPORTS = 50_000
+sys.path.append(os.path.join(os.path.dirname(__file__), "..", "test"))
+from forum import *
+
 LARGEST_FILE = 100_000_000
 CHAIN = 25_000  # Two of these hold as many reports as one member can ever make.
-PASSWORD = "a long password"
-
-KINDS = """Lesser Greater Common Northern Southern Spotted Black-throated Red-necked White-tailed Little
-Great Eurasian Pallid Golden Grey Crested Rüppell's Marsh Wood Rock Long-eared Short-toed Arctic Alpine
-Yellow-billed""".split()
-RARE = """Harrier Eagle Warbler Owl Falcon Sandpiper Plover Grebe Diver Tern Bunting Finch Pipit Lark
-Heron Crake Kite Shrike Swift Petrel""".split()
 
 
 def long_name(i):
     """A Robin's name of 120 characters, which no other has, and in which many listed names begin."""
     return " ".join([f"Robin {i}", *random.Random(i).sample(KINDS, 20)])[:120]
-
-
-with socket.socket() as probe:
-    probe.bind(("127.0.0.1", 0))
-    PORT = probe.getsockname()[1]
-
-
-def call(token, method, path, body=None, status=200):
-    headers = {"authorization": f"Bearer {token}"} if token else {}
-    if isinstance(body, dict):
-        body, headers["content-type"] = json.dumps(body), "application/json"
-    connection = http.client.HTTPConnection("127.0.0.1", PORT, timeout=120)
-    connection.request(method, path, body, headers)
-    response = connection.getresponse()
-    text = response.read()
-    connection.close()
-    assert response.status == status, (method, path, response.status, text)
-    return json.loads(text) if text else None
-
-
-def timed(label, work):
-    began = time.monotonic()
-    result = work()
-    print(f"{(time.monotonic() - began) * 1000:9.0f} ms  {label}", flush=True)
-    return result
-
-
-def join(name):
-    return call(None, "POST", "/join", {"name": name, "password": PASSWORD})["token"]
-
-
-def upload(token, hour, north=54.15, east=-2.55, species="Robin", status=201, is_draft=False):
-    at = datetime.datetime(2010, 1, 1) + datetime.timedelta(hours=hour)
-    query = f"seen_at={at.isoformat()}Z&latitude={north}&longitude={east}"
-    if species:
-        query += f"&species={quote(species)}"
-    return call(token, "POST", f"/{'drafts' if is_draft else 'uploads'}?{query}", b"photo", status).get("id")
-
-
-def fill(count, make):
-    with ThreadPoolExecutor(16) as pool:
-        return list(pool.map(make, range(count)))
 
 
 def check_publishing(reader):
@@ -111,7 +62,7 @@ def check_swapping():
     timed("swap the largest file at the quota", lambda: swap(0, LARGEST_FILE))
 
     # A smaller file makes room at once, even while the old one is being downloaded.
-    connection = http.client.HTTPConnection("127.0.0.1", PORT, timeout=120)
+    connection = connect()
     connection.request("GET", f"/uploads/{ids[0]}/file", headers={"authorization": f"Bearer {di}"})
     download = connection.getresponse()
     timed("swap it for the smallest", lambda: swap(0, 1))
@@ -121,7 +72,7 @@ def check_swapping():
 
 
 def check(server, has_drafts):
-    boss = call(None, "POST", "/login", {"name": "boss", "password": PASSWORD})["token"]
+    boss = admin()
     members, bo = [join(f"member{i}") for i in range(10)], join("bo")
 
     def is_draft(i):
@@ -141,16 +92,12 @@ def check(server, has_drafts):
     timed("50,000 scattered uploads", lambda: fill(5 * UPLOADS_EACH, scattered))
     upload(members[0], 0, status=403)
 
-    def precision(id):
-        return call(bo, "GET", f"/uploads/{id}")["location"]["precision"]
-
-    all_year = {"seasons": [{"from": "01-01", "to": "12-31"}]}
-    for name in ["Osprey"] + [f"{kind} {bird}" for kind in KINDS for bird in RARE]:
-        call(boss, "PUT", f"/sensitive-species/{quote(name)}", all_year)
+    for name in ["Osprey"] + MANY_LISTED:
+        list_species(boss, name)
     timed("reidentify", lambda: call(boss, "PATCH", f"/uploads/{chain[0]}", {"species": "Osprey"}, 204))
-    assert precision(chain[CHAIN - 1]) == "square" and precision(chain[-1]) == "exact"
+    assert precision(bo, chain[CHAIN - 1]) == "square" and precision(bo, chain[-1]) == "exact"
     timed("join the two outings", lambda: upload(bo, 2 * CHAIN))
-    assert timed("show an upload in that outing", lambda: precision(chain[-1])) == "square"
+    assert timed("show an upload in that outing", lambda: precision(bo, chain[-1])) == "square"
 
     near = "near_latitude=54&near_longitude=-2"
     far = "near_latitude=0&near_longitude=178"  # From here, no row of squares can be skipped.
@@ -164,13 +111,13 @@ def check(server, has_drafts):
                     timed(f"  the same of drafts, as {who}", lambda: call(token, "GET", f"/drafts?{query}"))
 
     search()
-    timed("list every upload's species", lambda: call(boss, "PUT", "/sensitive-species/Robin", all_year))
+    timed("list every upload's species", lambda: list_species(boss, "Robin"))
     search()
 
     call(boss, "DELETE", "/sensitive-species/Robin", status=204)
     call(boss, "PATCH", f"/uploads/{chain[0]}", {"species": "Robin"}, 204)
     timed("reassess that outing", lambda: call(boss, "POST", f"/uploads/{chain[0]}/outing/reassessment"))
-    assert precision(chain[-1]) == "exact"
+    assert precision(bo, chain[-1]) == "exact"
 
     def leave():
         call(members[0], "DELETE", "/me", {"password": PASSWORD}, 204)
@@ -186,20 +133,11 @@ def check(server, has_drafts):
         assert call(boss, "GET", f"/drafts?uploader={uploader}")["uploads"] == []
         check_publishing(bo)
         check_swapping()
-    with open(f"/proc/{server.pid}/status") as status:
+    with open(f"/proc/{server.process.pid}/status") as status:
         print(next(line for line in status if line.startswith("VmHWM")), end="")
 
 
 for has_drafts in [False, True]:
     print("With half as drafts:" if has_drafts else "With no drafts:")
-    with tempfile.TemporaryDirectory() as folder:
-        settings = {"PORT": str(PORT), "DATA": folder, "ADMIN_NAME": "boss", "ADMIN_PASSWORD": PASSWORD}
-        server = subprocess.Popen(
-            [sys.argv[1]], env=os.environ | settings, stdout=subprocess.PIPE, stderr=subprocess.DEVNULL
-        )
-        try:
-            server.stdout.readline()
-            check(server, has_drafts)
-        finally:
-            server.kill()
-            server.wait()
+    with Server() as server:
+        check(server, has_drafts)
