@@ -81,6 +81,13 @@ def timed(label, work):
     return result
 
 
+def promptly(label, work):
+    began = time.monotonic()
+    result = timed(label, work)
+    assert time.monotonic() - began < 1, f"{label} took over a second"
+    return result
+
+
 def join(name):
     return call(None, "POST", "/join", {"name": name, "password": PASSWORD})["token"]
 
