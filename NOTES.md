@@ -23,6 +23,7 @@ None.
 13. An upload always has one whole file, the old or the new, with that file's own size and media type,
     even after a crash or a broken connection. A swap that was accepted isn't lost.
 14. A confirmation only ever releases the file that it names.
+15. However much one member reports, others can still download the files that they're shown.
 
 ## Other rules
 - Two uploads are close if their squares are the same or touch, and their hours in UTC differ by at

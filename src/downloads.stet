@@ -9,7 +9,9 @@ import ./sending
 import ./state { database, moderator_role, State }
 
 pub fn add_routes(edit router: http.Router<Text>) {
-  router.stream("GET /uploads/:id/file", download)
+  // Showing an upload may take all of a request's 30 s to work out its protection. A stream is
+  // stopped at its CPU limit instead, and it mustn't refuse a file that was shown.
+  router.with(http.Options { cpu: 30s }, group => group.stream("GET /uploads/:id/file", download))
   router.write("PUT /uploads/:id/confirmation", confirm)
   router.write("DELETE /uploads/:id/confirmation", withdraw)
 }
