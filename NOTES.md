@@ -48,6 +48,9 @@ None.
 - A name's length, for matching a listing, is counted in the letters and digits that are compared.
   So "ʻIo" and "तोता" have two. A Korean syllable counts as the two or three letters that it's made of,
   and æ, œ or þ as two.
+- A name has up to 120 characters. One that's given to a bird may also come to at most 360 letters and
+  digits, counted in that way, or it gets 400. That doesn't apply to a listing, a search, or a name
+  that's already stored.
 - A search's `species` is compared in the same way as a listing, but with the whole name.
 - A listing is replaced or removed only by its own name, ignoring case, spaces and punctuation. One
   listed name may contain another. A name that differs from a listed one only in vowel signs or other

@@ -97,7 +97,7 @@ fn expect_listable(names: [Text]) {
   })
 }
 
-test "any name that a bird can be given can be listed and removed" (name: species.Name) {
+test "any name that a bird can be given can be listed and removed" (name: species.NewName) {
   expect_listable([name])
 }
 

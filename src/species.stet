@@ -12,6 +12,11 @@ pub type Name = Text
   where it.char_count() <= 120 and it.chars.any(c => unicode.is_letter(c)),
     "must be a name of up to 120 characters"
 
+// A name that a bird may be given now. One character can stand for many letters, and each takes
+// time to match. Stored names and listings may be longer, and are still matched in full.
+pub type NewName = Name
+  where likeness_of(key_of(it)).chars.size <= 360, "must come to at most 360 letters and digits"
+
 // What a listing or a report is stored under. It's a type of its own, so that neither can be looked
 // up by a name as it was typed.
 pub type Key = distinct Text

@@ -142,6 +142,12 @@ test "nothing that's added before or after a listed name takes its protection aw
   expect protects(listed, "{before.first_chars(50)}{listed}{after.first_chars(50)}")
 }
 
+test "nor does a stored name that's longer than a new one may be" {
+  padding = "ﷺ".repeat(117)
+  expect protects("Kea", each("{padding}Kea", "Kea{padding}"))
+  expect protects(padding, "a {padding}")
+}
+
 // Some letters change with their neighbours, as a Greek sigma or a Korean syllable's parts do.
 test "nor does any letter, beside the name or at either end of it" {
   set_time_limit(2m)

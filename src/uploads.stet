@@ -28,14 +28,14 @@ pub fn add_routes(edit router: http.Router<Text>) {
 }
 
 data Sighting is http.Query {
-  species: species.Name,
+  species: species.NewName,
   seen_at: SeenAt,
   latitude: DegreesNorth,
   longitude: DegreesEast,
 }
 
 data DraftSighting {
-  species: species.Name?,
+  species: species.NewName?,
   seen_at: SeenAt,
   latitude: DegreesNorth,
   longitude: DegreesEast,
@@ -160,7 +160,7 @@ pub fn view_for(state: State, caller: SignedIn<Text>, id: Str) -> UploadView {
   views.view_of(edit viewer, id, access.visible_upload(state, caller.id, caller.role, id))
 }
 
-data Identification is Json { species: species.Name }
+data Identification is Json { species: species.NewName }
 
 fn reidentify(caller: SignedIn<Text>, request: Request, id: Str, new: Identification) -> Response {
   database.write(request, caller, (state, tx) => {

@@ -1,6 +1,6 @@
 import server/scenarios { anonymous, kill, start, stored_rows }
 import ./forum {
-  list_species, moderator, post, identify, sign_up, try_post, with_forum, with_server,
+  list_species, moderator, post, identify, sign_up, try_draft, try_post, with_forum, with_server,
 }
 
 with scenarios
@@ -37,6 +37,30 @@ test "an impossible sighting is refused" {
     expect try_post(ann, " ").status() == 400
     expect try_post(ann, "Robin", file: "").status() == 400
     expect try_post(anonymous(), "Robin").status() == 401
+  })
+}
+
+test "a new name may come to 360 letters and digits, and no more" {
+  with_forum((mo, ann, _) => {
+    id = post(ann, "Robin")
+
+    // Each of those is compared as 15 letters, and each syllable as three.
+    for (name, is_allowed) in [
+      ("닭".repeat(120), true),
+      ("ﷺ".repeat(24), true),
+      ("ﷺ".repeat(24) + "1", false),
+      ("ﷺ".repeat(23) + "æ".repeat(8), false),
+    ] {
+      for made in [try_post(ann, name), try_draft(ann, name)] {
+        expect made.status() == if is_allowed { 201 } else { 400 }
+      }
+
+      expect identify(ann, id, name).status() == if is_allowed { 204 } else { 400 }
+
+      // A bird that was stored with a longer name can still be listed, and searched for.
+      expect list_species(mo, name).status() == 200
+      expect ann.get("/uploads?species={name.percent_encode()}").status() == 200
+    }
   })
 }
 
