@@ -23,7 +23,7 @@ pub type Key = distinct Text
 
 // Keeps only the letters and digits, in lower case, so that "Hen Harrier" and "hen-harrier" are one
 // bird. Keys are saved, and a report has no name to make a new one from. So never change this, and
-// change `likeness_of` to match more names.
+// change `plain_letters` to match more names.
 pub fn key_of(name: Str) -> Key {
   var kept = ""
   for c in unicode.name_key(name).chars {
@@ -49,11 +49,38 @@ pub fn spelling_of(name: Str) -> Text {
 // to blur a common bird than to show a rare one.
 pub data Likeness { chars: List<Char> }
 
-// Also drops accents and apostrophes, makes a letter's wide and narrow forms the same, and spells
-// out the Latin letters that Unicode doesn't take apart.
 pub fn likeness_of(key: Key) -> Likeness {
   var kept = List<Char>()
-  for c in unicode.fold_full(unicode.nfkd(Text(key))).chars {
+  kept.reserve(Text(key).size)
+  for c in Text(key).chars {
+    // A key's ASCII letters are already in lower case.
+    if c > 'z' and respellings.get(c) is some(plain) { kept.extend(plain) } else { kept.push(c) }
+  }
+
+  Likeness { chars: kept }
+}
+
+// Each letter that's compared as something else. Looking a letter up here is several times faster
+// than working that out, and is worth the few seconds that it adds to a first build.
+const respellings: Map<Char, List<Char>> = all_respellings()
+
+fn all_respellings() -> Map<Char, List<Char>> {
+  var found = Map<Char, List<Char>>()
+  for code in 0..=0x10_ffff {
+    if Char.of(u32(code)) is some(c) and unicode.is_letter(c) {
+      plain = plain_letters("{c}")
+      if plain != [c] { found[c] = plain }
+    }
+  }
+
+  found
+}
+
+// Drops accents and apostrophes, makes a letter's wide and narrow forms the same, and spells
+// out the Latin letters that Unicode doesn't take apart.
+fn plain_letters(text: Str) -> List<Char> {
+  var kept = List<Char>()
+  for c in unicode.fold_full(unicode.nfkd(text)).chars {
     match c {
       'ı' => kept.push('i')  // Both have the capital I.
       'ł' => kept.push('l')
@@ -69,7 +96,7 @@ pub fn likeness_of(key: Key) -> Likeness {
     }
   }
 
-  Likeness { chars: kept }
+  kept
 }
 
 // A day that comes round every year, written as "04-15".

@@ -129,6 +129,19 @@ test "a listing protects what matches it as it's spelled, and just what matches 
   }
 }
 
+test "looking up each letter gives what respelling the whole name does" (name: Text) {
+  expect likeness_of(key_of(name)).chars == plain_letters(Text(key_of(name)))
+}
+
+// The iota under an ᾳ, and a voicing mark, change places with other marks as a name is taken apart.
+test "so it does for any letter, beside those that change with their neighbours" {
+  set_time_limit(2m)
+  for letter in every_letter() {
+    key = key_of("ᾳ{letter}ﾞᄀ{letter}ᅡΣ{letter}7")
+    expect likeness_of(key).chars == plain_letters(Text(key))
+  }
+}
+
 test "a listing protects its bird with any apostrophe, or with none" {
   marks: List<Text> = ["", "'", "‘", "’", "`", "´", "′", "ʹ", "ʻ", "ʼ", "ʽ", "ʾ", "ʿ", "ˈ", "ꞌ"]
   expect protects("Montagu{each(marks)}s Harrier", "Montagu{each(marks)}s Harrier")
