@@ -132,23 +132,21 @@ pub fn Outings.sensitive_species(
 fn Outings.sensitive_species_in(self, edit matcher: Matcher, cell: Cell) -> List<species.Key> {
   claim result.is_empty() == not @has_sensitive_bird_in(matcher.listings, cell)
 
-  keys = @reports.keys_in(:under(cell))
-  prove every pair in keys {
-    pair.0.hour == cell.hour
-      and pair.0.square.row == cell.square.row
-      and pair.0.square.column == cell.square.column
-  }
-
-  prove every pair in keys { pair == (cell, pair.1) }
-  reported = keys.map(((_, key)) => key)
-  prove every key: species.Key { reported.has(key) == (@reports.row((cell, key)) is not none) }
+  // This walks the reports, since a list of them all could be too large for one request's memory.
   var found = List<species.Key>()
-  for done, key in reported {
-    invariant found.is_empty() == every earlier in reported[..done] {
-      not species.is_sensitive(matcher.listings, earlier, cell.hour)
+  for report in @reports.all().under(cell) {
+    invariant found.is_empty() == every key: species.Key {
+      if @was_reported(cell, key) and not _rest.rows_left().has((cell, key)) {
+        not species.is_sensitive(matcher.listings, key, cell.hour)
+      }
     }
 
-    found.append(matcher.listed_as(key, cell.hour))
+    (at, reported) = report.key()
+    prove at.hour == cell.hour
+      and at.square.row == cell.square.row
+      and at.square.column == cell.square.column
+    prove at == cell and @was_reported(cell, reported)
+    found.append(matcher.listed_as(reported, cell.hour))
   }
 
   found
