@@ -17,9 +17,13 @@ import ./views { UploadView }
 
 pub fn add_routes(edit router: http.Router<Text>) {
   router.with(http.Options { max_body: max_file_bytes, stream_body: true }, group => {
-    group.write_stream("POST /uploads", create)
-    group.write_stream("POST /drafts", create_draft)
     group.write_stream("PUT /uploads/:id/file", swap_file)
+
+    // A new upload may join large outings, and then all but the largest have their cells moved.
+    group.with(http.Options { cpu: 10s }, inner => {
+      inner.write_stream("POST /uploads", create)
+      inner.write_stream("POST /drafts", create_draft)
+    })
   })
 
   router.read("GET /uploads/:id", show)
