@@ -1,5 +1,7 @@
 # Reviews
 
+Each review describes the build that it names. Bugs 1 to 4 have since been fixed.
+
 ## 2027-01-07, of da2743b
 
 Everything here was seen in the built server. Ann and Bo are members, and Mo is a moderator.

@@ -11,3 +11,4 @@ limits src/main.stet
   nobody may use members.allowed_by_app, members.delete_account
   // It would send HTML as HTML, so it is only given a type that is known to be harmless.
   only src/sending may use http.any_type_download
+  only src/sending may use server/blobs
