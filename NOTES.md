@@ -8,38 +8,36 @@ None.
    not from a reply, a search, a sort, or uploads of their own.
 2. One sensitive bird protects its whole outing, from the moment that it's uploaded, reidentified
    or listed, and whether it's a draft or published.
-3. Other members can't download a protected file until a moderator has confirmed that very file.
+3. Other members can't download a protected file until a moderator has confirmed that very file. A
+   confirmation only ever releases the file that it names.
 4. A given point always falls in the same square, and that square contains it.
 5. Only a moderator can end an outing's protection.
-6. Only its uploader or a moderator can change or delete an upload.
-7. An upload that was accepted isn't lost, even in a crash, and a retry doesn't save it twice.
+6. Only its uploader or a moderator can change or delete an upload, and only its uploader ever
+   replaces its file.
+7. An upload or a swap that was accepted isn't lost, even in a crash, and a retry doesn't save it twice.
 8. Adding words or letters before or after a listed name of three or more characters never takes its
    protection away.
 9. A forum that has an admin is never left without one.
 10. Other members never get a draft, its id or its file from any route, page or cursor until its own
     uploader publishes it.
 11. A publication is all or nothing, even in a crash, and nobody ever sees it half done.
-12. Only its uploader ever replaces an upload's file.
-13. An upload always has one whole file, the old or the new, with that file's own size and media type,
-    even after a crash or a broken connection. A swap that was accepted isn't lost.
-14. A confirmation only ever releases the file that it names.
-15. However much one member reports, others can still download the files that they're shown.
+12. An upload always has one whole file, the old or the new, with that file's own size and media type,
+    even after a crash or a broken connection.
+13. However much one member reports, others can still download the files that they're shown.
 
 ## Other rules
 - Two uploads are close if their squares are the same or touch, and their hours in UTC differ by at
   most two, whoever made them. So two hours apart is always close enough, and three hours never is.
-  Going by metres would let someone home in on a nest by seeing which decoys get blurred.
-- That holds at every latitude, though squares get narrower toward the poles: 6.5 km wide at 54°,
-  and 2 km at 80°.
+  That holds at every latitude, though a square is 6.5 km wide at 54°, and 2 km at 80°. Going by metres
+  would let someone home in on a nest by seeing which decoys get blurred.
 - There's one grade of protection: an outing is either open or protected.
 - Protection is for outings, in season, and a place isn't protected in itself. A Robin at the same
   nest three hours later is shown exactly, and so is a Hen Harrier two days before its season.
 - An upload is shown as soon as it's published, which `POST /uploads` does at once, whatever drafts
   there are. So such a Robin is shown exactly until the Hen Harrier beside it is uploaded,
   reidentified or listed.
-- A draft's `species` may be left out, but an empty one gets 400, as for any upload. Naming a draft
-  counts as a reidentification.
-- An unnamed draft links an outing like any other upload, and matches no listing.
+- An unnamed draft matches no listing, and naming it counts as a reidentification. An empty `species`
+  gets 400, as for any upload.
 - A member's drafts go with their account, and their published uploads a moment later.
 - Publishing doesn't wait for drafts that are still being sent. Only those that are stored count.
 - There's no fixed list of species, and the text of a name is never hidden, even "Robin at Mill Farm".
@@ -70,12 +68,11 @@ None.
   square's centre. Uploads at the same distance come in the order in which they were uploaded.
 - An upload's time and place can't be edited: delete it and upload again. Its file can be swapped any
   number of times, and of two swaps that overlap, the one that finishes last is kept.
-- A confirmation is for one file, lasts through a reidentification, and doesn't reveal the stated
-  point. A swap ends it, even in an open outing, unless the bytes and the media type are the same.
-- A file's ETag goes by its bytes and its media type alone, so it's good again if that file is swapped
-  back in. A weak ETag counts as one, but never matches. One without its quotes isn't an ETag.
-- A confirmation that repeats an `Idempotency-Key` gets the first one's 204 and changes nothing,
-  whatever its `If-Match`. So confirm a new file under a new key.
+- A confirmation doesn't reveal the stated point, and lasts through a reidentification. A swap ends it,
+  even in an open outing, unless the bytes and the media type are the same. An ETag goes by those alone,
+  so it's good again if its file is swapped back in. A weak ETag counts as one but never matches, and
+  one without its quotes isn't an ETag. A confirmation that repeats an `Idempotency-Key` gets the first
+  one's 204 and changes nothing, whatever its `If-Match`.
 - Coordinates are rounded to six places. A sighting can't be before 1800, or over a day ahead.
 - A file may be of any type, from 1 byte to 100 MB. A member may keep 10,000 uploads and 10 GB, and
   make 50,000 uploads and reidentifications in all. That last limit doesn't count a moderator's, or
