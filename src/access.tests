@@ -2,7 +2,8 @@
 import tasks
 import server/scenarios { becomes_true, checkpoint, kill, start }
 import ./forum {
-  found, list_species, nest, post, precision, protected_for, identify, sign_up, with_forum,
+  found, identify, list_species, location, nest, nest_square, post, precision, protected_for,
+  reassess_outing, released, sign_up, with_forum,
 }
 
 with scenarios
@@ -11,8 +12,7 @@ test "other members see only the square of a sensitive bird" {
   with_forum((mo, ann, bo) => {
     since = checkpoint()
     id = post(ann, "hen-harrier")
-    expect bo.get("/uploads/{id}").json_at("location")
-      == `{"precision":"square","south":54.100000,"west":-2.600000,"north":54.200000,"east":-2.500000}`
+    expect location(bo, id) == nest_square
     expect precision(ann, id) == "exact" and precision(mo, id) == "exact"
     expect ann.get("/uploads/{id}").json_at("is_protected") == "true"
     expect since.was_logged("/uploads") and not since.was_logged("54.123456")
@@ -66,10 +66,8 @@ test "a listed bird with a word added to its name protects its outing" {
     expect precision(bo, robin) == "exact"
     harrier = post(ann, "Hen Harrier (female)", "54.1234,-2.5678")
     for id in [robin, harrier] {
-      expect bo.get("/uploads/{id}").json_at("location")
-        == `{"precision":"square","south":54.100000,"west":-2.600000,"north":54.200000,"east":-2.500000}`
-      download = bo.get("/uploads/{id}/file")
-      expect download.status() == 403 and download.text_at("error") == "unconfirmed"
+      expect location(bo, id) == nest_square
+      expect released(bo, id) is none
     }
 
     expect protected_for(mo, robin) == ["Hen Harrier"]
@@ -129,7 +127,7 @@ test "a listing matches part of a name that an outing only remembers" {
     kill()
     start([])
     expect precision(bo, wren) == "square"
-    expect mo.post("/uploads/{wren}/outing/reassessment", "").status() == 200
+    expect reassess_outing(mo, wren).status() == 200
     expect precision(bo, wren) == "exact"
   })
 }

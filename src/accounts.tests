@@ -1,19 +1,30 @@
 import json
 import tasks
 import unicode
-import server/scenarios { Reply, TestClient, anonymous, as_user, day, start, wait }
+import server/scenarios { TestClient, anonymous, as_user, day, start, wait }
 import ./forum {
-  admin, confirm, draft, etag_of, list_species, moderator, post, sign_up, with_forum, with_server,
+  admin, confirm, draft, enter, etag_of, list_species, moderator, password, post, refusal, sign_up,
+  with_forum, with_server,
 }
 
 with scenarios
+
+test "a member may join and log in by a form, as well as by JSON" {
+  with_server(() => {
+    for path in ["/join", "/login"] {
+      reply = anonymous().post(path, "name=ann&password=ann+password", :form)
+      expect as_user("ann").with_login(reply).get("/uploads").status() == 200
+    }
+  })
+}
 
 test "an old session needs the password to delete the account" {
   with_server(() => {
     ann = sign_up("ann")
     wait(day)
     expect ann.delete("/me").status() == 403
-    expect ann.call("DELETE", "/me", `{"password":"ann password"}`).status() == 204
+    expect ann.call("DELETE", "/me", json.object().put("password", password).finish()).status()
+      == 204
   })
 }
 
@@ -21,8 +32,7 @@ test "the last admin can't leave, and a moderator can" {
   with_server(() => {
     (boss, _) = (admin(), sign_up("bo"))
     ids = [post(boss, "Robin"), draft(boss, "Wren")]
-    refused = boss.delete("/me")
-    expect refused.status() == 409 and refused.text_at("error") == "last_admin"
+    expect refusal(boss.delete("/me")) == (409, "last_admin")
     wait(1m)
     for id in ids { expect boss.get("/uploads/{id}").status() == 200 }
 
@@ -31,16 +41,13 @@ test "the last admin can't leave, and a moderator can" {
   })
 }
 
-fn add_admin(name: Str) {
-  start(["ADMIN_NAME={name}", "ADMIN_PASSWORD={name} password"])
-}
+fn add_admin(name: Str) { start(["ADMIN_NAME={name}", "ADMIN_PASSWORD={password}"]) }
 
 test "an admin may leave while another remains" {
   with_server(() => {
     add_admin("deputy")
     expect admin().delete("/me").status() == 204
-    refused = forum.log_in("deputy").delete("/me")
-    expect refused.status() == 409 and refused.text_at("error") == "last_admin"
+    expect refusal(forum.log_in("deputy").delete("/me")) == (409, "last_admin")
   })
 }
 
@@ -94,11 +101,6 @@ test "only an admin appoints and dismisses moderators" {
     expect boss.delete("/moderators/mo").status() == 204
     expect list_species(mo, "Osprey").status() == 403
   })
-}
-
-fn enter(path: Str, name: Str) -> Reply {
-  anonymous()
-    .post(path, json.object().put("name", name).put("password", "a long password").finish())
 }
 
 // Returns false if nobody may join with that name.

@@ -1,21 +1,11 @@
 // A confirmation names its file by the download's ETag.
-import server/scenarios { Reply, TestClient, anonymous, start }
-import ./forum { admin, confirm, etag_of, swap_file, try_post, with_forum }
+import server/scenarios { TestClient, anonymous, start }
+import ./forum { admin, confirm, etag_of, refusal, released, swap_file, try_post, with_forum }
 
 with scenarios
 
-fn refusal(reply: Reply) -> (Int, Text) { (reply.status(), reply.text_at("error")) }
-
 const not_named: (Int, Text) = (428, "file_not_named")
 const changed: (Int, Text) = (412, "file_changed")
-
-// The text of the file, or none if it's held back.
-fn released(member: TestClient, id: Str) -> Text? {
-  download = member.get("/uploads/{id}/file")
-  if download.status() == 200 { return download.body }
-  expect refusal(download) == (403, "unconfirmed")
-  none
-}
 
 fn post_clean(ann: TestClient) -> Text { try_post(ann, "Hen Harrier", file: "clean").text_at("id") }
 

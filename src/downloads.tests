@@ -1,6 +1,8 @@
 import tasks
 import server/scenarios { anonymous }
-import ./forum { approve, etag_of, identify, post, precision, swap_file, with_forum }
+import ./forum {
+  approve, etag_of, identify, post, precision, refusal, released, swap_file, with_forum,
+}
 
 with scenarios
 
@@ -9,9 +11,8 @@ test "a protected file is held back from other members until a moderator confirm
     id = post(ann, "Hen Harrier")
     (file, confirmation) = ("/uploads/{id}/file", "/uploads/{id}/confirmation")
     expect ann.get(file).body == "a photo" and mo.get(file).body == "a photo"
-    expect bo.get(file).status() == 403 and bo.get(file).text_at("error") == "unconfirmed"
+    expect released(bo, id) is none
     expect bo.call("HEAD", file, "").status() == 403
-    expect not bo.get("/uploads/{id}").body.contains("\"file\"")
     expect approve(ann, id).status() == 403
 
     expect approve(mo, id).status() == 204
@@ -21,7 +22,7 @@ test "a protected file is held back from other members until a moderator confirm
 
     expect ann.delete(confirmation).status() == 403
     expect mo.delete(confirmation).status() == 204
-    expect bo.get(file).status() == 403
+    expect released(bo, id) is none
   })
 }
 
@@ -34,7 +35,7 @@ test "an open file is held back once its outing is protected, and each needs its
     _ = identify(mo, buzzard, "Hen Harrier")
     _ = approve(mo, buzzard)
     expect bo.get("/uploads/{buzzard}/file").status() == 200
-    expect bo.get("/uploads/{robin}/file").status() == 403
+    expect released(bo, robin) is none
   })
 }
 
@@ -66,7 +67,7 @@ test "a part of a file is sent only to a client that names the file" {
     beyond = bo.with_header("range", "bytes=7-").with_header("if-range", etag).get(file)
     expect beyond.status() == 416 and beyond.header("content-range") == "bytes */7"
     expect bo.with_header("if-none-match", etag).get(file).status() == 304
-    expect bo.with_header("if-match", `"another"`).get(file).text_at("error") == "bad_condition"
+    expect refusal(bo.with_header("if-match", `"another"`).get(file)) == (412, "bad_condition")
     head = bo.call("HEAD", file, "")
     expect head.header("etag") == etag and head.header("content-length") == "7"
   })
@@ -96,7 +97,7 @@ test "a retry of a confirmation doesn't release a file that was swapped in since
     (file, etag) = ("/uploads/{id}/file", etag_of(mo, id))
     expect forum.confirm(retrying, id, etag).status() == 204
     expect swap_file(ann, id, "second").status() == 204
-    expect forum.confirm(retrying, id, etag).status() == 204 and bo.get(file).status() == 403
+    expect forum.confirm(retrying, id, etag).status() == 204 and released(bo, id) is none
     expect forum.confirm(mo, id, etag).status() == 412
     expect approve(mo, id).status() == 204 and bo.get(file).body == "second"
   })
@@ -117,7 +118,7 @@ test "a swap that races a confirmation of the old file is never confirmed" {
 
     expect swapped.status() == 204 and confirmed.status() is 204 | 412
     expect download.status() == 403 or (confirmed.status() == 204 and download.body == "a photo")
-    expect bo.get(file).status() == 403
+    expect released(bo, id) is none
   })
 }
 

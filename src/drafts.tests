@@ -1,8 +1,8 @@
 // Who sees a draft, and what it does to its outing.
-import server/scenarios { anonymous, kill, set_disk_fault, start, stored_rows }
+import server/scenarios { anonymous, kill, set_disk_fault, start }
 import ./forum {
   approve, draft, drafts_found, found, identify, list_species, post, precision, protected_for,
-  try_draft, with_forum,
+  reassess_outing, reports_counted, try_draft, with_forum,
 }
 
 with scenarios
@@ -83,7 +83,7 @@ test "a draft's bird protects its outing, through a reassessment, and is remembe
     robin = post(ann, "Robin")
     harrier = draft(ann, "Hen Harrier")
     expect precision(bo, robin) == "square"
-    expect mo.post("/uploads/{robin}/outing/reassessment", "").status() == 200
+    expect reassess_outing(mo, robin).status() == 200
     expect protected_for(mo, harrier) == ["Hen Harrier"]
 
     expect ann.delete("/me").status() == 204
@@ -103,7 +103,7 @@ test "a draft is refused, counted and retried like any upload" {
     retrying = ann.with_header("idempotency-key", "key")
     id = draft(retrying, "Robin")
     expect draft(retrying, "Robin") == id and drafts_found(ann) == [id]
-    expect stored_rows("reports_made")[0].value == "1"
+    expect reports_counted() == 1
   })
 }
 
@@ -145,11 +145,10 @@ test "an unnamed draft links an outing, until it's deleted and the outing is rea
   with_forum((mo, ann, bo) => {
     (_, robin) = (post(ann, "Hen Harrier", "54.15,-2.55"), post(ann, "Robin", "54.35,-2.55"))
     link = draft(bo, none, "54.25,-2.55")
-    reassessment = "/uploads/{robin}/outing/reassessment"
     expect precision(bo, robin) == "square"
-    expect mo.post(reassessment, "").status() == 200 and precision(bo, robin) == "square"
+    expect reassess_outing(mo, robin).status() == 200 and precision(bo, robin) == "square"
     expect bo.delete("/uploads/{link}").status() == 204 and precision(bo, robin) == "square"
-    expect mo.post(reassessment, "").status() == 200 and precision(bo, robin) == "exact"
+    expect reassess_outing(mo, robin).status() == 200 and precision(bo, robin) == "exact"
   })
 }
 

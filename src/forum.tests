@@ -1,14 +1,16 @@
 // Helpers for the scenes, which run the real server on a simulated network, disk and clock.
 import json
-import server/scenarios { Reply, TestClient, anonymous, as_user }
+import server/scenarios { Reply, TestClient, anonymous, as_user, stored_rows }
 import ./main
 
+pub const password = "a long password"
+
 pub fn with_server(scene: fn()) {
-  scenarios.run(main.main, settings: ["ADMIN_NAME=boss", "ADMIN_PASSWORD=boss password"], scene)
+  scenarios.run(main.main, settings: ["ADMIN_NAME=boss", "ADMIN_PASSWORD={password}"], scene)
 }
 
-pub fn sign_up(name: Str) -> TestClient { enter("/join", name) }
-pub fn log_in(name: Str) -> TestClient { enter("/login", name) }
+pub fn sign_up(name: Str) -> TestClient { as_user(name).with_login(enter("/join", name)) }
+pub fn log_in(name: Str) -> TestClient { as_user(name).with_login(enter("/login", name)) }
 pub fn admin() -> TestClient { log_in("boss") }
 
 pub fn moderator(name: Str = "mo") -> TestClient {
@@ -17,8 +19,9 @@ pub fn moderator(name: Str = "mo") -> TestClient {
   member
 }
 
-fn enter(path: Str, name: Str) -> TestClient {
-  as_user(name).with_login(anonymous().post(path, "name={name}&password={name}+password", :form))
+// `path` is "/join" or "/login".
+pub fn enter(path: Str, name: Str) -> Reply {
+  anonymous().post(path, json.object().put("name", name).put("password", password).finish())
 }
 
 pub fn list_species(
@@ -33,6 +36,13 @@ pub fn list_species(
 
 pub const nest = "54.123456,-2.567891"
 pub const in_season = "2026-05-10T08:30:00Z"
+
+// What's shown in place of a protected point at the nest.
+pub const nest_square =
+  `{"precision":"square","south":54.100000,"west":-2.600000,"north":54.200000,"east":-2.500000}`
+
+// The reply's status, and its error code.
+pub fn refusal(reply: Reply) -> (Int, Text) { (reply.status(), reply.text_at("error")) }
 
 // `place` is a latitude and a longitude, with a comma between them.
 pub fn try_post(
@@ -81,6 +91,11 @@ fn id_of(reply: Reply) -> Text {
   reply.text_at("id")
 }
 
+// The upload's location as it's shown to this client, in JSON.
+pub fn location(client: TestClient, id: Str) -> Text {
+  client.get("/uploads/{id}").json_at("location")
+}
+
 // Returns "exact" or "square".
 pub fn precision(client: TestClient, id: Str) -> Text {
   client.get("/uploads/{id}").text_at("location.precision")
@@ -92,6 +107,17 @@ pub fn protected_for(moderator: TestClient, id: Str) -> List<Text> {
   List
     .filled_by(Size(reply.int_at("protected_for.size")), i => reply.text_at("protected_for.{i}"))
     .sorted()
+}
+
+pub fn reassess_outing(client: TestClient, id: Str) -> Reply {
+  client.post("/uploads/{id}/outing/reassessment", "")
+}
+
+// The reports that count against a quota, in a scene where only one member has made any.
+pub fn reports_counted() -> Int {
+  rows = stored_rows("reports_made")
+  expect rows.size == 1
+  rows[0].value.to_int() else panic("it's a count")
 }
 
 // Starts a server on which hen harriers are sensitive from April to July, and gives the scene a
@@ -110,6 +136,17 @@ pub fn identify(client: TestClient, id: Str, species: Str) -> Reply {
 
 pub fn swap_file(client: TestClient, id: Str, file: Str, media_type: Str = "text/plain") -> Reply {
   client.with_header("content-type", media_type).put("/uploads/{id}/file", file)
+}
+
+// The text of the file, or none if it's held back until it's confirmed. The upload's view has to
+// agree that it's held back, and any other refusal fails the test.
+pub fn released(client: TestClient, id: Str) -> Text? {
+  download = client.get("/uploads/{id}/file")
+  if download.status() == 200 { return download.body }
+  expect refusal(download) == (403, "unconfirmed")
+  shown = client.get("/uploads/{id}")
+  expect shown.json_at("is_confirmed") == "false" and not shown.body.contains("\"file\"")
+  none
 }
 
 pub fn etag_of(client: TestClient, id: Str) -> Text {

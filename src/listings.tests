@@ -1,5 +1,7 @@
 import server/scenarios { anonymous }
-import ./forum { admin, identify, list_species, post, precision, sign_up, with_forum, with_server }
+import ./forum {
+  admin, identify, list_species, post, precision, refusal, sign_up, with_forum, with_server,
+}
 
 with scenarios
 
@@ -43,14 +45,14 @@ test "listing or removing one bird leaves the listing of another, and its nests 
     _ = list_species(mo, rosefinch)
     id = post(ann, rosefinch)
 
-    (reply, refusal) = if each(true, false) {
+    (reply, status) = if each(true, false) {
       (list_species(mo, parrot, from: "11-01", to: "01-31"), 409)
     } else {
       (mo.delete("/sensitive-species/{parrot.percent_encode()}"), 404)
     }
 
     expect precision(bo, id) == "square"
-    expect reply.status() == refusal
+    expect reply.status() == status
   })
 }
 
@@ -88,7 +90,7 @@ fn expect_listable(names: [Text]) {
     for name in names {
       expect identify(mo, id, name).status() == 204
       listed = fit_for_a_path(name)
-      if listed != name { expect list_species(mo, name).text_at("error") == "odd_path" }
+      if listed != name { expect refusal(list_species(mo, name)) == (400, "odd_path") }
       expect list_species(mo, listed).text_at("species") == listed
       expect precision(bo, id) == "square"
       expect mo.delete("/sensitive-species/{listed.percent_encode()}").status() == 204

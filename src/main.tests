@@ -5,8 +5,8 @@ import server/request_search
 import server/scenarios { Reply, TestClient, anonymous }
 import server/two_worlds
 import ./forum {
-  admin, approve, draft, identify, list_species, log_in, post, precision, publish, sign_up,
-  swap_file, try_post, with_forum, with_server,
+  admin, approve, draft, identify, list_species, log_in, post, precision, publish, reassess_outing,
+  sign_up, swap_file, try_post, with_forum, with_server,
 }
 
 with scenarios
@@ -89,7 +89,7 @@ fn set_up_member(name: Str) -> Customer {
   _ = approve(boss, id)
   _ = swap_file(member, id, "a better crop by {name}")
   _ = boss.delete("/uploads/{id}/confirmation")
-  _ = boss.post("/uploads/{id}/outing/reassessment", "")
+  _ = reassess_outing(boss, id)
   Customer {
     people: [member],
     staff: [boss],

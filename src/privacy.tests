@@ -3,8 +3,8 @@
 import server/scenarios { TestClient }
 import server/two_worlds
 import ./forum {
-  admin, approve, draft, drafts_found, found, identify, list_species, nest, post, publish, sign_up,
-  swap_file, try_draft, try_post, with_forum, with_server,
+  admin, approve, draft, drafts_found, found, identify, list_species, nest, post, publish,
+  reassess_outing, sign_up, swap_file, try_draft, try_post, with_forum, with_server,
 }
 
 with scenarios
@@ -62,7 +62,7 @@ fn Story.play(self, boss: TestClient, ann: TestClient, id: Str) {
     }
     :reassessed => {
       _ = post(ann, "Hen Harrier", nest, time)
-      expect boss.post("/uploads/{id}/outing/reassessment", "").status() == 200
+      expect reassess_outing(boss, id).status() == 200
     }
   }
 }

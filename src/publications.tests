@@ -1,8 +1,8 @@
 import tasks
-import server/scenarios { anonymous, day, kill, move_clock, start, stored_rows }
+import server/scenarios { anonymous, day, kill, move_clock, start }
 import ./forum {
-  all_pages, approve, draft, drafts_found, found, identify, post, precision, publish, sign_up,
-  with_forum,
+  all_pages, approve, draft, drafts_found, found, identify, location, nest_square, post, precision,
+  publish, reassess_outing, refusal, released, reports_counted, sign_up, with_forum,
 }
 
 with scenarios
@@ -33,8 +33,7 @@ test "a publication gets the first refusal that applies to any of its ids, and c
     expect publish(ann, [ready, unnamed, published]).status() == 403
     expect publish(mo, [ready]).status() == 403 and publish(mo, [ready, "nothing"]).status() == 404
 
-    refused = publish(ann, [ready, unnamed])
-    expect refused.status() == 409 and refused.text_at("error") == "unnamed_draft"
+    expect refusal(publish(ann, [ready, unnamed])) == (409, "unnamed_draft")
     expect drafts_found(mo) == [hidden, unnamed, ready] and found(mo, "") == [published]
   })
 }
@@ -85,7 +84,7 @@ test "the most recently published come first, even if the clock is set back" {
 test "publishing doesn't count as a report" {
   with_forum((_, ann, _) => {
     expect publish(ann, [draft(ann, "Robin")]).status() == 204
-    expect stored_rows("reports_made")[0].value == "1"
+    expect reports_counted() == 1
   })
 }
 
@@ -114,20 +113,18 @@ test "a walk is sent in private, checked and published in one step" {
       and not ann.get("/uploads/{d}").contains("species")
     expect precision(cy, c) == "exact" and cy.get("/uploads/{c}").json_at("is_draft") == "false"
     for refused in [publish(ann, [a, b]), publish(ann, [d])] {
-      expect refused.status() == 409 and refused.text_at("error") == "unnamed_draft"
+      expect refusal(refused) == (409, "unnamed_draft")
     }
 
     expect drafts_found(ann) == [d, b, a]
 
     // Once it's named, it protects the outing.
     expect identify(mo, d, "Hen Harrier (female)").status() == 204
-    expect cy.get("/uploads/{c}").json_at("location")
-      == `{"precision":"square","south":54.100000,"west":-2.600000,"north":54.200000,"east":-2.500000}`
+    expect location(cy, c) == nest_square
     expect cy.get("/uploads/{d}").status() == 404
     expect found(mo, "awaiting_confirmation=true") == [c]
     expect drafts_found(mo, "awaiting_confirmation=true") == [d, b, a]
-    expect mo.post("/uploads/{c}/outing/reassessment", "").body
-      == `{"protected_for":["Hen Harrier"]}`
+    expect reassess_outing(mo, c).body == `{"protected_for":["Hen Harrier"]}`
 
     // The rest of the walk is published without it.
     expect approve(mo, a).status() == 204
@@ -139,8 +136,7 @@ test "a walk is sent in private, checked and published in one step" {
     expect found(cy, "") == [b, a, e, c]
     expect precision(cy, a) == "square" and precision(cy, b) == "square"
     expect cy.get("/uploads/{a}/file").body == "a photo" and cy.get("/uploads/{d}").status() == 404
-    held_back = cy.get("/uploads/{b}/file")
-    expect held_back.status() == 403 and held_back.text_at("error") == "unconfirmed"
+    expect released(cy, b) is none
     expect found(cy, "near_latitude=54&near_longitude=-2") == [a, b, c, e]
 
     // A refusal changes nothing.
@@ -159,18 +155,17 @@ test "a walk is sent in private, checked and published in one step" {
     // A deleted draft is remembered until its outing is reassessed.
     expect ann.delete("/uploads/{d}").status() == 204
     for id in [a, b, c] { expect precision(cy, id) == "square" }
-    expect mo.post("/uploads/{a}/outing/reassessment", "").status() == 200
+    expect reassess_outing(mo, a).status() == 200
     for id in [a, b, c] { expect precision(cy, id) == "exact" }
 
     // Another member's unnamed draft links an outing, and doesn't hold it back.
     _ = draft(bo, none, "53.15,-1.05")
     (i, j) = (draft(ann, "Hen Harrier", "53.05,-1.05"), draft(ann, "Robin", "53.25,-1.05"))
-    reassessment = "/uploads/{j}/outing/reassessment"
     expect publish(ann, [j]).status() == 204 and precision(cy, j) == "square"
-    expect mo.post(reassessment, "").status() == 200 and precision(cy, j) == "square"
+    expect reassess_outing(mo, j).status() == 200 and precision(cy, j) == "square"
     expect bo.delete("/me").status() == 204
     expect drafts_found(mo) == [i] and precision(cy, j) == "square"
-    expect mo.post(reassessment, "").status() == 200 and precision(cy, j) == "exact"
+    expect reassess_outing(mo, j).status() == 200 and precision(cy, j) == "exact"
   })
 }
 

@@ -1,24 +1,23 @@
 import server/scenarios
-import ./forum { identify, post, precision, with_forum }
+import ./forum { identify, post, precision, reassess_outing, with_forum }
 
 with scenarios
 
 test "a moderator ends a protection that rested on a misidentification" {
   with_forum((mo, ann, bo) => {
     (mistake, robin) = (post(ann, "hen harrier"), post(ann, "Robin"))
-    reassessment = "/uploads/{robin}/outing/reassessment"
 
     // It stays while the bird is still said to be a harrier.
-    expect mo.post(reassessment, "").body == `{"protected_for":["Hen Harrier"]}`
+    expect reassess_outing(mo, robin).body == `{"protected_for":["Hen Harrier"]}`
     expect precision(bo, robin) == "square"
 
     _ = identify(ann, mistake, "Buzzard")
     expect mo.get("/uploads/{robin}/outing").body == `{"protected_for":["Hen Harrier"]}`
-    expect ann.post(reassessment, "").status() == 403
+    expect reassess_outing(ann, robin).status() == 403
     expect ann.get("/uploads/{robin}/outing").status() == 403
     expect precision(bo, robin) == "square"
 
-    expect mo.post(reassessment, "").body == `{"protected_for":[]}`
+    expect reassess_outing(mo, robin).body == `{"protected_for":[]}`
     expect precision(bo, robin) == "exact" and precision(bo, mistake) == "exact"
   })
 }
@@ -32,7 +31,7 @@ test "reassessing splits an outing where a link was deleted, and leaves other ou
     for id in [link, other_harrier] { _ = ann.delete("/uploads/{id}") }
     expect precision(bo, beyond) == "square"
 
-    expect mo.post("/uploads/{beyond}/outing/reassessment", "").status() == 200
+    expect reassess_outing(mo, beyond).status() == 200
     expect precision(bo, beyond) == "exact"
     expect precision(bo, beside) == "square" and precision(bo, other_robin) == "square"
   })
@@ -44,7 +43,7 @@ test "reassessing keeps a sensitive bird, wherever it comes among its cell's upl
     ids = List.filled_by(3, i => post(ann, if i == harrier_at { "Hen Harrier" } else { "Robin" }))
     next_door = post(ann, "Wren", "54.25,-2.55")
 
-    reply = mo.post("/uploads/{next_door}/outing/reassessment", "")
+    reply = reassess_outing(mo, next_door)
     expect reply.body == `{"protected_for":["Hen Harrier"]}`
     for id in ids + [next_door] { expect precision(bo, id) == "square" }
   })

@@ -1,11 +1,12 @@
 // Swapping an upload's file.
 import tasks
 import server/scenarios {
-  TestClient, anonymous, becomes_true, close, count_files_containing, kill, power_loss, start,
-  stored_rows, wait, write,
+  TestClient, anonymous, becomes_true, close, count_files_containing, kill, power_loss, start, wait,
+  write,
 }
 import ./forum {
-  approve, draft, found, identify, post, precision, publish, swap_file, try_post, with_forum,
+  approve, draft, found, identify, location, nest_square, post, publish, released, reports_counted,
+  swap_file, try_post, with_forum,
 }
 
 with scenarios
@@ -82,9 +83,8 @@ test "a member swaps a file, and the upload is otherwise as it was" {
     d = post(ann, "Hen Harrier", "54.1234,-2.5678")
     expect swap_file(ann, d, "closer").status() == 204
     for trusted in [ann, mo] { expect file_of(trusted, d).0 == "closer" }
-    expect bo.get("/uploads/{d}").json_at("location")
-      == `{"precision":"square","south":54.100000,"west":-2.600000,"north":54.200000,"east":-2.500000}`
-    expect is_held_back(bo, d)
+    expect location(bo, d) == nest_square
+    expect released(bo, d) is none
 
     // An upload that's deleted meanwhile stays deleted.
     begin_raw("late", swap_head(ann, a, 8) + "too ")
@@ -92,14 +92,6 @@ test "a member swaps a file, and the upload is otherwise as it was" {
     expect status_of_raw("late", "late") == 404
     expect found(bo, "") == [d, c, b]
   })
-}
-
-fn is_held_back(client: TestClient, id: Str) -> Bool {
-  (download, shown) = (client.get("/uploads/{id}/file"), client.get("/uploads/{id}"))
-  download.status() == 403
-    and download.text_at("error") == "unconfirmed"
-    and shown.json_at("is_confirmed") == "false"
-    and not shown.body.contains("\"file\"")
 }
 
 test "a swap's media type has a new upload's limit" {
@@ -119,7 +111,7 @@ test "a swap deletes the old file, and isn't counted as a report" {
     for i in 0..20 { expect swap_file(ann, id, "crop {i}").status() == 204 }
     expect becomes_true(1m, () => count_files_containing("crop ") == 1)
     expect count_files_containing("the wrong frame") == 0
-    expect stored_rows("reports_made")[0].value == "1"
+    expect reports_counted() == 1
   })
 }
 
@@ -132,7 +124,7 @@ test "a swap ends a confirmation, even one from while the new file was being sen
     expect status_of_raw("swap", " GPS") == 204
     kill()
     start([])
-    expect is_held_back(bo, id) and found(mo, "awaiting_confirmation=true") == [id]
+    expect released(bo, id) is none and found(mo, "awaiting_confirmation=true") == [id]
 
     expect approve(mo, id).status() == 204
     expect file_of(bo, id).0 == "with GPS"
@@ -146,7 +138,7 @@ test "a swap ends a confirmation before the upload is published or protected" {
     expect swap_file(ann, id, "with GPS").status() == 204
     expect publish(ann, [id]).status() == 204
     _ = post(ann, "Hen Harrier")
-    expect is_held_back(bo, id)
+    expect released(bo, id) is none
   })
 }
 
@@ -165,7 +157,7 @@ test "a confirmation outlasts a refused swap, a retry, and a swap for the very s
     }
 
     expect swap_file(ann, id, "clean", "text/plain; at=54.1234").status() == 204
-    expect is_held_back(bo, id)
+    expect released(bo, id) is none
   })
 }
 
@@ -180,7 +172,7 @@ test "whatever fails, an upload has one whole file, and an accepted swap is kept
     (text, media_type) = crops[0]
     reply = simulate(() => swap_file(retrying, id, text, media_type))
     if file_of(ann, id) == crops[0] {
-      expect is_held_back(bo, id)
+      expect released(bo, id) is none
     } else {
       expect file_of(bo, id) == original and reply.end is not :status(204)
     }

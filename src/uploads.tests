@@ -1,6 +1,7 @@
-import server/scenarios { anonymous, kill, start, stored_rows }
+import server/scenarios { anonymous, kill, start }
 import ./forum {
-  list_species, moderator, post, identify, sign_up, try_draft, try_post, with_forum, with_server,
+  identify, list_species, moderator, post, reports_counted, sign_up, try_draft, try_post,
+  with_forum, with_server,
 }
 
 with scenarios
@@ -84,10 +85,9 @@ test "uploads and reidentifications count as reports, unless one protects a nest
   with_forum((_, ann, _) => {
     id = post(ann, "Robin")
     _ = identify(ann, id, "Wren")
-    counted = stored_rows("reports_made")
-    expect counted.size == 1 and counted[0].value == "2"
+    expect reports_counted() == 2
     _ = identify(ann, id, each("Hen Harrier", "Hen Harrier (female)"))
-    expect stored_rows("reports_made") == counted
+    expect reports_counted() == 2
   })
 }
 
@@ -96,7 +96,7 @@ test "changing one sensitive bird for another counts as a report" {
     _ = list_species(mo, "Osprey")
     id = post(ann, "Hen Harrier")
     expect identify(ann, id, "Osprey").status() == 204
-    expect stored_rows("reports_made")[0].value == "2"
+    expect reports_counted() == 2
   })
 }
 
@@ -110,8 +110,7 @@ test "at least half of a member's reports count against their quota" (first: Bir
     id = post(ann, first.name)
     for done, bird in later {
       expect identify(ann, id, bird.name).status() == 204
-      counted = stored_rows("reports_made")[0].value.to_int() else panic("it's a count")
-      expect 2 * counted >= done + 2
+      expect 2 * reports_counted() >= done + 2
     }
   })
 }
