@@ -11,7 +11,7 @@ sys.path.append(os.path.join(os.path.dirname(__file__), "..", "test"))
 from forum import *
 
 LARGEST_FILE = 100_000_000
-CHAIN = 25_000  # Two of these hold as many reports as one member can ever make.
+CHAIN = 25_000  # uploads in each of the two long outings
 
 
 def long_name(i):

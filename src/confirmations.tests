@@ -1,6 +1,10 @@
-// A confirmation names its file by the download's ETag.
+// A confirmation releases a protected file, which it names by the download's ETag.
+import tasks
 import server/scenarios { TestClient, anonymous, start }
-import ./forum { admin, confirm, etag_of, refusal, released, swap_file, try_post, with_forum }
+import ./forum {
+  admin, approve, confirm, etag_of, identify, post, precision, refusal, released, swap_file,
+  try_post, with_forum,
+}
 
 with scenarios
 
@@ -8,6 +12,47 @@ const not_named: (Int, Text) = (428, "file_not_named")
 const changed: (Int, Text) = (412, "file_changed")
 
 fn post_clean(ann: TestClient) -> Text { try_post(ann, "Hen Harrier", file: "clean").text_at("id") }
+
+test "a protected file is held back from other members until a moderator confirms it" {
+  with_forum((mo, ann, bo) => {
+    id = post(ann, "Hen Harrier")
+    (file, confirmation) = ("/uploads/{id}/file", "/uploads/{id}/confirmation")
+    expect ann.get(file).body == "a photo" and mo.get(file).body == "a photo"
+    expect released(bo, id) is none
+    expect bo.call("HEAD", file, "").status() == 403
+    expect approve(ann, id).status() == 403
+
+    expect approve(mo, id).status() == 204
+    expect bo.get(file).body == "a photo" and bo.get("/uploads/{id}").int_at("file.size") == 7
+    expect precision(bo, id) == "square"
+    expect anonymous().get(file).status() == 401
+
+    expect ann.delete(confirmation).status() == 403
+    expect mo.delete(confirmation).status() == 204
+    expect released(bo, id) is none
+  })
+}
+
+test "an open file is held back once its outing is protected, and each needs its own confirmation" {
+  with_forum((mo, ann, bo) => {
+    (buzzard, robin) = (post(ann, "Buzzard"), post(ann, "Robin"))
+    open = bo.get("/uploads/{robin}/file")
+    expect open.body == "a photo" and open.header("cache-control").contains("no-store")
+
+    _ = identify(mo, buzzard, "Hen Harrier")
+    _ = approve(mo, buzzard)
+    expect bo.get("/uploads/{buzzard}/file").status() == 200
+    expect released(bo, robin) is none
+  })
+}
+
+test "a deleted upload's file can't be confirmed" {
+  with_forum((mo, ann, _) => {
+    id = post(ann, "Robin")
+    _ = ann.delete("/uploads/{id}")
+    expect mo.put("/uploads/{id}/confirmation", "").status() == 404
+  })
+}
 
 test "a confirmation has to name the file that a download would now give" {
   with_forum((mo, ann, bo) => {
@@ -138,4 +183,42 @@ test "whatever has happened, other members get only a file that a confirmation n
       }
     }
   })
+}
+
+test "a retry of a confirmation doesn't release a file that was swapped in since" {
+  with_forum((mo, ann, bo) => {
+    (id, retrying) = (post(ann, "Hen Harrier"), mo.with_header("idempotency-key", "key"))
+    (file, etag) = ("/uploads/{id}/file", etag_of(mo, id))
+    expect confirm(retrying, id, etag).status() == 204
+    expect swap_file(ann, id, "second").status() == 204
+    expect confirm(retrying, id, etag).status() == 204 and released(bo, id) is none
+    expect confirm(mo, id, etag).status() == 412
+    expect approve(mo, id).status() == 204 and bo.get(file).body == "second"
+  })
+}
+
+test "a swap that races a confirmation of the old file is never confirmed" {
+  with_forum((mo, ann, bo) => {
+    id = post(ann, "Hen Harrier")
+    (file, etag) = ("/uploads/{id}/file", etag_of(mo, id))
+    (swapped, confirmed, download) = simulate(
+      only: [],
+      () => tasks.all(
+        () => swap_file(ann, id, "with GPS"),
+        () => confirm(mo, id, etag),
+        () => bo.get(file),
+      ),
+    )
+
+    expect swapped.status() == 204 and confirmed.status() is 204 | 412
+    expect download.status() == 403 or (confirmed.status() == 204 and download.body == "a photo")
+    expect released(bo, id) is none
+  })
+}
+
+test "If-Match names a file only if it has exactly one ETag" {
+  etag: Text = each(`"a"`, `""`, `"a,b"`, `W/"a"`, `"*"`)
+  for header in [etag, " {etag} ", ", {etag},"] { expect sole_etag(header) == copy etag.bytes }
+  expect sole_etag(each("", "*", "a", `"`, `"a`, `a"`, `"a", "b"`, `"a", "a"`, `"a", *`, `*, "a"`))
+    is none
 }

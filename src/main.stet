@@ -9,12 +9,13 @@ import server/http
 import server/members
 import server/saved_state
 import ./accounts
+import ./confirmations
 import ./downloads
 import ./listings
 import ./privacy
 import ./publications
 import ./quotas
-import ./reviews
+import ./reassessments
 import ./search
 import ./state { admin_role, database, moderator_role }
 import ./uploads
@@ -25,7 +26,8 @@ fn add_routes(edit router: http.Router<Text>) {
   uploads.add_routes(edit router)
   publications.add_routes(edit router)
   downloads.add_routes(edit router)
-  reviews.add_routes(edit router)
+  confirmations.add_routes(edit router)
+  reassessments.add_routes(edit router)
   search.add_routes(edit router)
   router.health("/healthz", () => true)
 }

@@ -4,7 +4,7 @@ from concurrent.futures import ThreadPoolExecutor
 from urllib.parse import quote
 
 UPLOADS_EACH = 10_000
-MAX_REPORTS = 50_000
+MAX_REPORTS = 50_000  # Making a bird sensitive isn't counted, so a member can make nearly twice this.
 PASSWORD = "a long password"
 
 KINDS = """Lesser Greater Common Northern Southern Spotted Black-throated Red-necked White-tailed Little

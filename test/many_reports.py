@@ -1,5 +1,5 @@
 #!/usr/bin/env python3
-"""Two members each make all the reports that they may beside a Robin, with the longest names."""
+"""Two members each make all the reports that their quota counts beside a Robin, with the longest names."""
 from forum import *
 
 IN_MAY = 24 * 129
