@@ -2,8 +2,8 @@
 import tasks
 import server/scenarios { TestClient, anonymous, start }
 import ./forum {
-  admin, approve, confirm, etag_of, identify, post, precision, refusal, released, swap_file,
-  try_post, with_forum,
+  admin, approve, confirm, etag_of, identify, location, moderator, nest_square, post, precision,
+  refusal, released, sign_up, swap_file, try_post, with_forum,
 }
 
 with scenarios
@@ -72,7 +72,7 @@ test "a confirmation has to name the file that a download would now give" {
 
     // After a swap, nothing makes the old ETag good again.
     expect swap_file(ann, id, "GPS").status() == 204
-    for moderator in [mo, admin()] { expect refusal(confirm(moderator, id, e1)) == changed }
+    for client in [mo, admin()] { expect refusal(confirm(client, id, e1)) == changed }
     start([])
     expect refusal(confirm(mo, id, e1)) == changed
     expect mo.with_header("if-match", e1).get(file).status() == 412
@@ -85,6 +85,46 @@ test "a confirmation has to name the file that a download would now give" {
     expect confirm(admin(), id, etag_of(mo, id)).status() == 204
     expect refusal(confirm(mo, id, e2)) == changed and released(bo, id) == "cropped"
     expect mo.delete(confirmation).status() == 204 and released(bo, id) is none
+  })
+}
+
+test "an ETag has to be sent as it was given, and a repeated key confirms nothing new" {
+  with_forum((mo, ann, bo) => {
+    (id, with_key) = (post_clean(ann), mo.with_header("idempotency-key", "k1"))
+    e1 = etag_of(mo, id)
+    expect refusal(confirm(mo, id, "W/{e1}")) == changed
+    expect refusal(confirm(mo, id, e1.replace(`"`, ""))) == not_named
+    expect confirm(with_key, id, e1).status() == 204
+
+    expect swap_file(ann, id, "cropped").status() == 204
+    expect confirm(with_key, id, etag_of(mo, id)).status() == 204 and released(bo, id) is none
+  })
+}
+
+test "a confirmation outlasts its moderator, and whoever takes their name is only a member" {
+  with_forum((_, ann, bo) => {
+    (id, cy) = (post_clean(ann), moderator("cy"))
+    expect swap_file(ann, id, "cropped").status() == 204
+    expect approve(cy, id).status() == 204 and cy.delete("/me").status() == 204
+    start([])
+    expect released(bo, id) == "cropped"
+
+    namesake = sign_up("cy")
+    expect location(namesake, id) == nest_square
+    expect namesake.delete("/uploads/{id}/confirmation").status() == 403
+  })
+}
+
+test "an ETag changes with the media type, and is good again when its file is swapped back in" {
+  with_forum((mo, ann, bo) => {
+    jpeg = ann.with_header("content-type", "image/jpeg")
+    id = try_post(jpeg, "Hen Harrier", "50.1234,-2.5678", file: "same").text_at("id")
+    e3 = etag_of(mo, id)
+    expect swap_file(ann, id, "same", "image/png").status() == 204
+    expect etag_of(mo, id) != e3 and refusal(confirm(mo, id, e3)) == changed
+
+    expect swap_file(ann, id, "same", "image/jpeg").status() == 204
+    expect confirm(mo, id, e3).status() == 204 and released(bo, id) == "same"
   })
 }
 

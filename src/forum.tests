@@ -30,8 +30,12 @@ pub fn list_species(
   from: Str = "04-01",
   to: Str = "07-31",
 ) -> Reply {
-  body = "\{\"seasons\":[\{\"from\":\"{from}\",\"to\":\"{to}\"}]}"
-  client.put("/sensitive-species/{name.percent_encode()}", body)
+  list_seasons(client, name, [(from, to)])
+}
+
+pub fn list_seasons(client: TestClient, name: Str, seasons: [(Str, Str)]) -> Reply {
+  items = seasons.map(((from, to)) => json.object().put("from", from).put("to", to).finish())
+  client.put("/sensitive-species/{name.percent_encode()}", "\{\"seasons\":[{items.join(",")}]}")
 }
 
 pub const nest = "54.123456,-2.567891"

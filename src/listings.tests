@@ -1,6 +1,7 @@
 import server/scenarios { anonymous }
 import ./forum {
-  admin, identify, list_species, post, precision, refusal, sign_up, with_forum, with_server,
+  admin, identify, list_seasons, list_species, post, precision, refusal, sign_up, with_forum,
+  with_server,
 }
 
 with scenarios
@@ -20,6 +21,40 @@ test "a listing needs a name and a real season" {
     expect list_species(boss, "Osprey", to: "06-31").status() == 400
     expect boss.put("/sensitive-species/Osprey", `{"seasons":[]}`).status() == 400
     expect list_species(boss, "--").status() == 404
+  })
+}
+
+test "a listing has up to 50 seasons, and replaces all of the earlier ones" {
+  with_forum((mo, ann, bo) => {
+    expect list_seasons(mo, "Osprey", [("03-01", "03-31"), ("09-01", "09-30")]).status() == 200
+    ids = ["03", "06", "09"].map(month => {
+      post(ann, "Osprey", "57.24,-3.69", "2026-{month}-15T12:00:00Z")
+    })
+
+    expect ids.map(id => precision(bo, id)) == ["square", "exact", "square"]
+
+    (junes, listed) = (List.filled(51, ("06-01", "06-30")), bo.get("/sensitive-species").body)
+    expect list_seasons(mo, "Osprey", junes).status() == 400
+    expect bo.get("/sensitive-species").body == listed
+    expect ids.map(id => precision(bo, id)) == ["square", "exact", "square"]
+
+    expect list_seasons(mo, "Osprey", junes[..50]).status() == 200
+    expect ids.map(id => precision(bo, id)) == ["exact", "square", "exact"]
+  })
+}
+
+test "listings come in order of name, 200 to a page" {
+  with_forum((mo, _, bo) => {
+    birds = List.filled_by(199, i => "Bird {(i + 1).zero_pad(3)}")
+    for name in birds + ["Osprey"] { expect list_species(mo, name).status() == 200 }
+
+    first = bo.get("/sensitive-species")
+    expect first.int_at("listings.size") == 200
+    for i, name in birds + ["Hen Harrier"] { expect first.text_at("listings.{i}.species") == name }
+
+    last = bo.get("/sensitive-species?cursor={first.text_at("next").percent_encode()}")
+    expect last.int_at("listings.size") == 1 and last.text_at("listings.0.species") == "Osprey"
+    expect not last.body.contains(`"next"`)
   })
 }
 

@@ -1,6 +1,6 @@
 import random
 import server/scenarios
-import ./forum { approve, found, post, with_forum }
+import ./forum { approve, found, location, post, with_forum }
 
 with scenarios
 
@@ -18,6 +18,19 @@ test "an area search uses only the location that the caller may see" {
 
     robin = post(ann, "Robin", seen_at: "2026-05-12T08:30:00Z")
     expect found(bo, around_nest) == [robin, harrier] and found(bo, far_corner) == [harrier]
+  })
+}
+
+test "an outing and an area both reach across the date line" {
+  with_forum((_, ann, bo) => {
+    robin = post(ann, "Robin", "-16.85,180")
+    expect location(bo, robin)
+      == `{"precision":"exact","latitude":-16.850000,"longitude":-180.000000}`
+
+    harrier = post(ann, "Hen Harrier", "-16.85,179.95")
+    expect location(bo, robin)
+      == `{"precision":"square","south":-16.900000,"west":-180.000000,"north":-16.800000,"east":-179.900000}`
+    expect found(bo, "south=-17&west=179.99&north=-16&east=-179.99") == [harrier, robin]
   })
 }
 

@@ -41,6 +41,16 @@ test "an impossible sighting is refused" {
   })
 }
 
+test "a name has a letter and up to 120 characters, and a sighting may be as early as 1800" {
+  with_server(() => {
+    ann = sign_up("ann")
+    expect try_post(ann, "a".repeat(120), "10,10").status() == 201
+    expect try_post(ann, "a".repeat(121), "10,10").status() == 400
+    expect try_post(ann, "123", "10,10").status() == 400
+    expect try_post(ann, "Robin", "10,10", "1800-01-01T00:00:00Z").status() == 201
+  })
+}
+
 test "a new name may come to 360 letters and digits, and no more" {
   with_forum((mo, ann, _) => {
     id = post(ann, "Robin")
