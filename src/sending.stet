@@ -1,5 +1,9 @@
-// Sends a file as `attachments.send` does, but with its fingerprint as the ETag. The library keeps
-// its own ETag to itself, so a confirmation couldn't be checked against that one.
+// Sends a file as `attachments.send` does, but with its fingerprint as the ETag. The library's ETag
+// can't be set or learned, and is a new one when the same file is swapped back in. So a
+// confirmation couldn't be checked against it.
+//
+// That takes `blobs.read`, which isn't part of this kit (see README.md). `out.send_file` would
+// accept our ETag, but it needs an open file, and no documented call opens a stored one.
 import error
 import server/blobs
 import server/http { Request, Response }
