@@ -1,4 +1,6 @@
-// The stored data, and the rules that every change to it has to follow.
+// The stored data. state/rules.stet has the rules that every change to it has to follow.
+part state/rules
+
 import error
 import server/saved_state { Tx }
 import server/store
@@ -160,117 +162,3 @@ pub fn State.remove_member(edit self, edit tx: Tx, _member_id: Str) {
   @reports_made.remove(tx.user_id)
   for id in @uploads.all_with_key(it => it.uploader, tx.user_id).keys() { @uploads.remove(id) }
 }
-
-pub State is saved_state.Stored {
-  keeps_members = true
-  keeps_files = true
-
-  fn rules(before: State, after: State, edit tx: Tx) {
-    // A new table won't compile until it's listed here.
-    State { listings, uploads, outings, reports_made: _ } = after
-    by_moderator = tx.role >= moderator_role
-
-    listings_are_fixed = listings.all_changes(before.listings, (_, _, _) => false)
-    kept_listings =
-      tx.keeps_rule("only a moderator changes the listings", by_moderator or listings_are_fixed)
-    proved require kept_listings
-
-    only_own = uploads.all_old_rows(before.uploads, upload => upload.uploader == tx.user_id)
-    kept_only_own =
-      tx.keeps_rule("only its uploader or a moderator changes an upload", by_moderator or only_own)
-    proved require kept_only_own
-
-    true_to_origin = uploads.all_changes(before.uploads, (_, was, now) => match (was, now) {
-      (none, some(new)) => new.uploader == tx.user_id
-      (some(earlier), some(later)) => later.is_same_sighting(earlier)
-      (_, none) => true
-    })
-
-    kept_true_to_origin =
-      tx.keeps_rule("an upload keeps its true uploader, time and point", true_to_origin)
-    proved require kept_true_to_origin
-
-    truly_swapped = uploads.all_changes(before.uploads, (_, was, now) => {
-      (some(earlier), some(later)) = (was, now) else return true
-      later.has_same_attachment(earlier) or earlier.uploader == tx.user_id
-    })
-
-    kept_truly_swapped = tx.keeps_rule("only its uploader replaces a file", truly_swapped)
-    proved require kept_truly_swapped
-
-    truly_published = uploads.all_changes(before.uploads, (_, was, now) => {
-      (some(earlier), some(later)) = (was, now) else return true
-      later.stage == earlier.stage or (earlier.is_draft() and earlier.uploader == tx.user_id)
-    })
-
-    kept_truly_published =
-      tx.keeps_rule("only its uploader publishes a draft, and that's final", truly_published)
-    proved require kept_truly_published
-
-    named = uploads.all_changes(before.uploads, (_, was, now) => match (was, now) {
-      (none, some(new)) => new.species is not none or new.is_draft()
-      (some(earlier), some(later)) =>
-        later.species is not none or (earlier.species is none and later.stage == earlier.stage)
-      (_, none) => true
-    })
-
-    kept_named = tx.keeps_rule("only a draft that never had a name is unnamed", named)
-    proved require kept_named
-
-    truly_confirmed = uploads.all_changes(before.uploads, (_, was, now) => {
-      upload = now else return true
-      is_swapped = was is some(earlier) and not upload.has_same_fingerprint(earlier)
-      upload.confirmed_by == was?.confirmed_by
-        or (is_swapped and upload.confirmed_by is none)
-        or (by_moderator and (upload.confirmed_by is none or upload.confirmed_by == tx.user_id))
-    })
-
-    kept_truly_confirmed =
-      tx.keeps_rule("only a moderator confirms a file, in their own name", truly_confirmed)
-    proved require kept_truly_confirmed
-
-    for_one_file = uploads.all_changes(before.uploads, (_, was, now) => {
-      (some(earlier), some(later)) = (was, now) else return true
-      later.confirmed_by is none or later.has_same_fingerprint(earlier)
-    })
-
-    kept_for_one_file = tx.keeps_rule("a confirmation never passes to another file", for_one_file)
-    proved require kept_for_one_file
-
-    forgets_nothing = outings.has_all_of(before.outings)
-    tx.guard_rule("only a moderator makes an outing forget", by_moderator or forgets_nothing)
-
-    // A cell that left its outing would leave its protection behind.
-    splits_nothing = by_moderator or outings.splits_none_of(before.outings)
-    tx.guard_rule("only a moderator splits an outing", splits_nothing)
-
-    // This can be broken by saving an upload, or by removing a report.
-    all_reported = uploads.all_changes(before.uploads, (_, _, now) => {
-      after.is_reported(now else return true)
-    })
-
-    still_reported = outings.cells_that_forgot(before.outings).all(cell => {
-      uploads.all_with_key(it => it.cell, cell).all(row => after.is_reported(row.value()))
-    })
-
-    tx.guard_rule("an outing knows of each of its birds", all_reported and still_reported)
-
-    // Only a change that an admin makes can remove one. package.stet rules out the other ways.
-    tx.guard_rule("a forum keeps an admin", tx.role < admin_role or has_admin(tx))
-
-    if not tx.skips_proof {
-      proved require if before.outings.is_linked() { outings.is_linked() }
-      proved require if before.knows_every_bird() { after.knows_every_bird() }
-
-      // Only a moderator ends a protection.
-      proved require if not by_moderator {
-        every cell: Cell {
-          if before.outings.protects(before.listings, cell) { outings.protects(listings, cell) }
-        }
-      }
-    }
-  }
-}
-
-pub proof fn a_new_state_is_linked() { claim State {}.outings.is_linked() }
-pub proof fn a_new_state_knows_every_bird() { claim State {}.knows_every_bird() }
