@@ -3,7 +3,7 @@ import error
 import server/http { Request, Response, Staff }
 import server/saved_state { Tx }
 import server/verbs { Verbs }
-import ./access
+import ./permissions
 import ./state { database, moderator_role, State }
 
 pub fn add_routes(edit router: http.Router<Text>) {
@@ -48,7 +48,7 @@ fn save_confirmation(edit state: State, tx: Tx, id: Str, named: List<u8>?) {
   claim identical(state, State { ..old state, uploads: state.uploads })
   claim state.uploads.differs_only_at((old state).uploads, id)
 
-  access.check_moderator(tx)
+  permissions.check_moderator(tx)
   var upload = error.found(state.uploads.get(id))
   etag = named else fail error.new(
     428,
@@ -66,7 +66,7 @@ fn save_confirmation(edit state: State, tx: Tx, id: Str, named: List<u8>?) {
 
 fn withdraw(caller: Staff<Text>, request: Request, id: Str) -> Response {
   database.write(request, caller, (state, tx) => {
-    access.check_moderator(tx)
+    permissions.check_moderator(tx)
     var upload = error.found(state.uploads.get(id))
     upload.confirmed_by = none
     state.uploads.put(id, upload)

@@ -3,7 +3,7 @@ import error
 import json { Json }
 import server/http { Request, Response, SignedIn, Staff, WithSlashes }
 import server/verbs { Verbs }
-import ./access
+import ./permissions
 import ./species { Listing, Listings, Seasons }
 import ./state { database }
 
@@ -33,7 +33,7 @@ fn list(_: SignedIn<Text>, request: Request, wanted: Wanted) -> ListingPage {
 fn put(caller: Staff<Text>, request: Request, name: WithSlashes, new: NewListing) -> Response {
   listing = Listing { name: error.found(species.Name.of(name.text)), seasons: new.seasons }
   database.write(request, caller, (state, tx) => {
-    access.check_moderator(tx)
+    permissions.check_moderator(tx)
     save(edit state.listings, listing)
     http.json_of(200, view_of(listing))
   })
@@ -41,7 +41,7 @@ fn put(caller: Staff<Text>, request: Request, name: WithSlashes, new: NewListing
 
 fn delete(caller: Staff<Text>, request: Request, name: WithSlashes) -> Response {
   database.write(request, caller, (state, tx) => {
-    access.check_moderator(tx)
+    permissions.check_moderator(tx)
     remove(edit state.listings, name.text)
     http.empty(204)
   })

@@ -3,8 +3,8 @@
 import json { Json }
 import server/http { Request, Response, Staff }
 import server/verbs { Verbs }
-import ./access
 import ./outings { OutingId }
+import ./permissions
 import ./species
 import ./state { database, State }
 
@@ -31,7 +31,7 @@ fn show(_: Staff<Text>, request: Request, id: Str) -> OutingView {
 
 fn reassess(caller: Staff<Text>, request: Request, id: Str) -> Response {
   database.write(request, caller, (state, tx) => {
-    access.check_moderator(tx)
+    permissions.check_moderator(tx)
     state.reassess(state.outing_of(id))
     http.json_of(200, view_of(state, state.outing_of(id)))
   })

@@ -10,6 +10,7 @@ import server/verbs { Verbs }
 import ./access { Attachment, Stage, Upload }
 import ./geo { DegreesEast, DegreesNorth, Point }
 import ./hours { SeenAt }
+import ./permissions
 import ./quotas { max_file_bytes }
 import ./species
 import ./state { database, State }
@@ -124,7 +125,7 @@ fn swap_file(caller: SignedIn<Text>, edit out: http.Stream, request: Request, id
     max_file_bytes,
     edit out,
     database,
-    (state, tx) => access.upload_to_swap(state, tx, id).uploader,
+    (state, tx) => permissions.upload_to_swap(state, tx, id).uploader,
     (state, tx, file) => {
       save_swap(edit state, tx, id, attachment_from(file, media_type))
       http.empty(204)
@@ -149,7 +150,7 @@ fn save_swap(edit state: State, tx: Tx, id: Str, attachment: Attachment) {
     }
   }
 
-  var upload = access.upload_to_swap(state, tx, id)
+  var upload = permissions.upload_to_swap(state, tx, id)
   upload.swap_file(attachment)
   state.uploads.put(id, upload)
 }
@@ -168,7 +169,7 @@ data Identification is Json { species: species.NewName }
 
 fn reidentify(caller: SignedIn<Text>, request: Request, id: Str, new: Identification) -> Response {
   database.write(request, caller, (state, tx) => {
-    var upload = access.upload_to_change(state, tx, id)
+    var upload = permissions.upload_to_change(state, tx, id)
     was_sensitive = is_of_sensitive_bird(state, upload)
     upload.species = new.species
 
@@ -193,7 +194,7 @@ fn is_of_sensitive_bird(state: State, upload: Upload) -> Bool {
 
 fn delete(caller: SignedIn<Text>, request: Request, id: Str) -> Response {
   database.write(request, caller, (state, tx) => {
-    _ = access.upload_to_change(state, tx, id)
+    _ = permissions.upload_to_change(state, tx, id)
     state.uploads.remove(id)
     http.empty(204)
   })
