@@ -29,7 +29,7 @@ fn download(caller: SignedIn<Text>, edit out: http.Stream, request: Request, id:
 // privacy.stet's proof is about this, so put any new logic here and not in the handler.
 pub fn attachment_for(state: State, caller: SignedIn<Text>, id: Str) -> Attachment {
   var viewer = access.viewer_for(state, caller)
-  upload = access.visible_upload(state, caller.id, caller.role, id)
+  upload = access.visible_upload(state, viewer.asker, id)
   viewer.attachment_of(upload) else fail error.forbidden(
     "a moderator has yet to confirm that this file has no location in it",
     code: "unconfirmed",

@@ -1,7 +1,7 @@
 // Who may make a change. Nothing here can reach an upload's point or its file.
 import error
 import server/saved_state { Tx }
-import ./access { Upload }
+import ./access { Asker, Upload }
 import ./state { moderator_role, State }
 
 // Returns the upload, if the change is for someone who may edit or delete it.
@@ -11,8 +11,9 @@ pub fn upload_to_change(state: State, tx: Tx, id: Str) -> Upload {
       and (tx.role >= moderator_role or tx.user_id == stored.uploader))
   claim if succeeds { state.uploads.row(id) == result }
 
-  upload = access.visible_upload(state, tx.user_id, tx.role, id)
-  if tx.role < moderator_role and tx.user_id != upload.uploader {
+  asker = Asker.of_change(tx)
+  upload = access.visible_upload(state, asker, id)
+  if not asker.is_trusted_with(upload) {
     fail error.forbidden("only its uploader or a moderator can change an upload")
   }
 
@@ -24,8 +25,9 @@ pub fn upload_to_swap(state: State, tx: Tx, id: Str) -> Upload {
   claim succeeds == (state.uploads.row(id) is some(stored) and tx.user_id == stored.uploader)
   claim if succeeds { state.uploads.row(id) == result }
 
-  upload = access.visible_upload(state, tx.user_id, tx.role, id)
-  if tx.user_id != upload.uploader {
+  asker = Asker.of_change(tx)
+  upload = access.visible_upload(state, asker, id)
+  if not asker.is_uploader_of(upload) {
     fail error.forbidden("only its uploader can swap an upload's file")
   }
 

@@ -4,7 +4,7 @@ import json { Json }
 import server/http { Request, Response, SignedIn }
 import server/saved_state { Tx }
 import server/verbs { Verbs }
-import ./access
+import ./access { Asker }
 import ./outings { OutingId }
 import ./state { database, State }
 
@@ -77,12 +77,13 @@ fn publish_all(edit state: State, tx: Tx, ids: [Text], publication: Str) {
 fn check_publishable(state: State, tx: Tx, ids: [Text]) {
   claim succeeds == every id in ids { may_publish(state, tx.user_id, id) }
 
-  uploads = ids.map(id => access.visible_upload(state, tx.user_id, tx.role, id))
-  if uploads.any(upload => upload.uploader != tx.user_id) {
+  asker = Asker.of_change(tx)
+  uploads = ids.map(id => access.visible_upload(state, asker, id))
+  if uploads.any(upload => not asker.is_uploader_of(upload)) {
     fail error.forbidden("only its uploader can publish an upload")
   }
 
-  unsure = outings_with_unnamed_drafts(state, tx.user_id)
+  unsure = outings_with_unnamed_drafts(state, asker.id)
   if uploads.any(
     upload => upload.is_draft() and unsure.has(state.outings.outing_at(upload.cell()))
   ) {

@@ -6,7 +6,7 @@ import error
 import json { Json }
 import server/http { Request, SignedIn }
 import server/verbs { Verbs }
-import ./access { Upload, Viewer }
+import ./access { Asker, Upload, Viewer }
 import ./geo { Area, DegreesEast, DegreesNorth, Point }
 import ./outings { OutingId }
 import ./privacy { are_alike, known_upload, outcome }
@@ -64,7 +64,7 @@ fn Wanted.filter(self, state: State, caller: SignedIn<Text>, is_draft: Bool) -> 
     species: @species.map(name => species.likeness_of(species.key_of(name))),
     uploader: @uploader,
     outing: @outing_of.map(id => {
-      state.outings.outing_at(access.visible_upload(state, caller.id, caller.role, id).cell())
+      state.outings.outing_at(access.visible_upload(state, Asker.of_request(caller), id).cell())
     }),
     awaiting_confirmation: @awaiting_confirmation,
   }
@@ -76,7 +76,7 @@ fn likeness_of(upload: Upload) -> species.Likeness? {
 
 spec fn Filter.matches(self, state: State, viewer: Viewer, upload: Upload) -> Bool {
   upload.is_draft() == @is_draft
-    and viewer.can_see(upload)
+    and viewer.asker.can_see(upload)
     and (if @uploader is some(uploader) { upload.uploader == uploader })
     and (if @area is some(area) { area.meets(viewer.visible_location(upload)) })
     and (if @species is some(wanted) and likeness_of(upload) returns likeness {
@@ -91,7 +91,7 @@ spec fn Filter.matches(self, state: State, viewer: Viewer, upload: Upload) -> Bo
 fn Filter.passes(self, state: State, edit viewer: Viewer, upload: Upload) -> Bool {
   claim result == @matches(state, old viewer, upload)
 
-  if upload.is_draft() != @is_draft or not viewer.can_see(upload) { return false }
+  if upload.is_draft() != @is_draft or not viewer.asker.can_see(upload) { return false }
   if @uploader is some(uploader) and upload.uploader != uploader { return false }
 
   // Trying the square and the species first saves working out the protection of most uploads.

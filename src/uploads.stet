@@ -162,7 +162,7 @@ fn show(caller: SignedIn<Text>, request: Request, id: Str) -> UploadView {
 // privacy.stet's proof is about this, so put any new logic here and not in the handler.
 pub fn view_for(state: State, caller: SignedIn<Text>, id: Str) -> UploadView {
   var viewer = access.viewer_for(state, caller)
-  views.view_of(edit viewer, id, access.visible_upload(state, caller.id, caller.role, id))
+  views.view_of(edit viewer, id, access.visible_upload(state, viewer.asker, id))
 }
 
 data Identification is Json { species: species.NewName }

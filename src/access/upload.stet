@@ -82,8 +82,12 @@ pub spec fn Upload.is_confirmed_from(self, earlier: Upload, moderator: Text) -> 
   identical(self, Upload { ..earlier, confirmed_by: moderator })
 }
 
+// Whether the two hold the very same stored file. Every swap stores a new one, even of the same
+// bytes, so this is what tells whether someone has swapped it.
 pub fn Upload.has_same_attachment(self, other: Upload) -> Bool { @attachment == other.attachment }
 
+// Whether the two would be downloaded alike. That's all that a moderator has checked, so this is
+// what tells whether a confirmation may outlast a swap.
 pub fn Upload.has_same_fingerprint(self, other: Upload) -> Bool {
   @attachment.fingerprint() == other.attachment.fingerprint()
 }

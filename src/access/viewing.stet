@@ -1,16 +1,22 @@
 // What a member may see of an upload.
 part of access
 
-fn Upload.is_visible_to(self, user_id: Str, is_moderator: Bool) -> Bool {
-  not @is_draft() or is_moderator or user_id == @uploader
+// Returns the upload. A draft that this member can't see gets the same 404 as an unknown id.
+pub fn visible_upload(state: State, asker: Asker, id: Str) -> Upload {
+  claim succeeds
+    == (state.uploads.row(id) is some(stored)
+      and (stored.stage is not :draft or asker.is_moderator or asker.id == stored.uploader))
+  claim if succeeds { state.uploads.row(id) == result }
+
+  if state.uploads.get(id) is some(upload) and asker.can_see(upload) { return upload }
+  fail error.not_found()
 }
 
 // A member who's looking at the State. `known` saves working out an outing's protection again for
 // each of its uploads.
 pub type Viewer {
   state: read State,
-  id: Text,
-  is_moderator: Bool,
+  pub readonly asker: Asker,
   matcher: species.Matcher,
   known: Map<OutingId, Bool> = Map(),
 }
@@ -25,8 +31,8 @@ pub spec fn Viewer.sees_as_protected(self, upload: Upload) -> Bool {
 
 // Whether this is another member's upload, in an outing that has a sensitive bird.
 spec fn Viewer.must_not_locate(self, upload: Upload) -> Bool {
-  not @is_moderator
-    and @id != upload.uploader
+  not @asker.is_moderator
+    and @asker.id != upload.uploader
     and @state.outings.protects(@state.listings, upload.cell())
 }
 
@@ -40,15 +46,12 @@ pub spec fn Viewer.visible_attachment(self, upload: Upload) -> Attachment? {
 }
 
 pub fn viewer_for(state: State, caller: http.SignedIn<Text>) -> Viewer {
-  claim result.id == caller.id and result.is_moderator == (caller.role >= moderator_role)
+  claim result.asker.id == caller.id
+    and result.asker.is_moderator == (caller.role >= moderator_role)
 
   matcher = species.Matcher(state.listings)
-  Viewer { state, id: caller.id, is_moderator: caller.role >= moderator_role, matcher }
+  Viewer { state, asker: Asker.of_request(caller), matcher }
 }
-
-fn Viewer.is_trusted_with(self, upload: Upload) -> Bool { @is_moderator or @id == upload.uploader }
-
-pub fn Viewer.can_see(self, upload: Upload) -> Bool { upload.is_visible_to(@id, @is_moderator) }
 
 pub fn Viewer.is_protected(edit self, upload: Upload) -> Bool {
   claim result == (old self).state.outings.protects((old self).state.listings, upload.cell())
@@ -61,7 +64,7 @@ pub fn Viewer.is_protected(edit self, upload: Upload) -> Bool {
 }
 
 fn Viewer.is_hidden(edit self, upload: Upload) -> Bool {
-  not @is_trusted_with(upload) and @is_protected(upload)
+  not @asker.is_trusted_with(upload) and @is_protected(upload)
 }
 
 pub fn Viewer.location_of(edit self, upload: Upload) -> Location {
@@ -81,19 +84,4 @@ pub fn Viewer.attachment_of(edit self, upload: Upload) -> Attachment? {
   claim if result is some(attachment) { attachment == upload.attachment }
 
   if @is_hidden(upload) and upload.confirmed_by is none { none } else { upload.attachment }
-}
-
-// Returns the upload. A draft that this member can't see gets the same 404 as an unknown id.
-pub fn visible_upload(state: State, user_id: Str, role: Int, id: Str) -> Upload {
-  claim succeeds
-    == (state.uploads.row(id) is some(stored)
-      and (stored.stage is not :draft or role >= moderator_role or user_id == stored.uploader))
-  claim if succeeds { state.uploads.row(id) == result }
-
-  if state.uploads.get(id) is some(upload)
-      and upload.is_visible_to(user_id, role >= moderator_role) {
-    return upload
-  }
-
-  fail error.not_found()
 }
