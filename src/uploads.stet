@@ -32,39 +32,34 @@ pub fn add_routes(edit router: http.Router<Text>) {
   router.write("DELETE /uploads/:id", delete)
 }
 
-data Sighting is http.Query {
-  species: species.NewName,
-  seen_at: SeenAt,
-  latitude: DegreesNorth,
-  longitude: DegreesEast,
-}
-
-data DraftSighting {
-  species: species.NewName?,
-  seen_at: SeenAt,
-  latitude: DegreesNorth,
-  longitude: DegreesEast,
-}
-
-DraftSighting is http.Query { null_is_none = false }
+// A new upload's query has a Sighting, and the bird's name, which only a draft may leave out.
+data Sighting is http.Query { seen_at: SeenAt, latitude: DegreesNorth, longitude: DegreesEast }
+data Named is http.Query { species: species.NewName }
+data MaybeNamed { species: species.NewName? }
+MaybeNamed is http.Query { null_is_none = false }
 
 // A write doesn't reply with the upload. Working out its protection takes as long as its outing is
 // large, and every other writer would have to wait for that.
 data NewUpload is Json { id: Text }
 
-fn create(caller: SignedIn<Text>, edit out: http.Stream, request: Request, new: Sighting) {
-  Sighting { species: name, seen_at, latitude, longitude } = new
-  sighting = DraftSighting { species: name, seen_at, latitude, longitude }
-  receive(caller, edit out, request, sighting, :published_at_once)
+fn create(
+  caller: SignedIn<Text>,
+  edit out: http.Stream,
+  request: Request,
+  bird: Named,
+  new: Sighting,
+) {
+  receive(caller, edit out, request, bird.species, new, :published_at_once)
 }
 
 fn create_draft(
   caller: SignedIn<Text>,
   edit out: http.Stream,
   request: Request,
-  new: DraftSighting,
+  bird: MaybeNamed,
+  new: Sighting,
 ) {
-  receive(caller, edit out, request, new, :draft)
+  receive(caller, edit out, request, bird.species, new, :draft)
 }
 
 // The body is the file.
@@ -72,10 +67,11 @@ fn receive(
   caller: SignedIn<Text>,
   edit out: http.Stream,
   request: Request,
-  new: DraftSighting,
+  name: species.NewName?,
+  new: Sighting,
   stage: Stage,
 ) {
-  require new.species is not none or stage is :draft
+  require name is not none or stage is :draft
 
   // A day's grace allows for a camera that's set to the wrong time zone.
   error.check(new.seen_at <= Clock.now() + 24h, "seen_at can't be in the future")
@@ -98,7 +94,7 @@ fn receive(
       quotas.count_report(edit state, tx)
       id = tx.new_id()
       if state.uploads.has(id) { panic("a new id is never in use") }
-      state.save_upload(id, Upload(tx.user_id, new.species, new.seen_at, point, attachment, stage))
+      state.save_upload(id, Upload(tx.user_id, name, new.seen_at, point, attachment, stage))
       http.json_of(201, NewUpload { id })
     },
   )

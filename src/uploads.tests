@@ -1,6 +1,6 @@
 import server/scenarios { anonymous, kill, start }
 import ./forum {
-  identify, list_species, moderator, post, reports_counted, sign_up, try_draft, try_post,
+  identify, list_species, moderator, post, refusal, reports_counted, sign_up, try_draft, try_post,
   with_forum, with_server,
 }
 
@@ -38,6 +38,15 @@ test "an impossible sighting is refused" {
     expect try_post(ann, " ").status() == 400
     expect try_post(ann, "Robin", file: "").status() == 400
     expect try_post(anonymous(), "Robin").status() == 401
+  })
+}
+
+test "of several bad fields, a refusal names the species first" {
+  with_server(() => {
+    ann = sign_up("ann")
+    for reply in [try_post(ann, "", "91,0", "never"), try_draft(ann, "", "91,0", "never")] {
+      expect refusal(reply) == (400, "bad_request") and reply.text_at("field") == "species"
+    }
   })
 }
 
