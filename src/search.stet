@@ -48,8 +48,29 @@ fn Wanted.area(self) -> Area? {
   }
 }
 
+// Returns none if the search isn't sorted by distance.
+fn Wanted.origin(self) -> Point? {
+  match (@near_latitude, @near_longitude) {
+    (none, none) => none
+    (some(north), some(east)) => Point.from_degrees(north, east)
+    else => fail error.bad_request("near_latitude and near_longitude go together")
+  }
+}
+
+// The cursor of a sort by distance. The first page has none.
+fn Wanted.last_rank(self) -> Rank? {
+  if @cursor.is_empty() { return none }
+  error.check_field("cursor", Rank.from_cursor(@cursor), "isn't from this search")
+}
+
+// Which uploads a route searches.
+table Scope | is_draft: Bool {
+  published | false
+  drafts    | true
+}
+
 data Filter {
-  is_draft: Bool,
+  scope: Scope,
   area: Area?,
   species: species.Likeness?,
   uploader: Text?,
@@ -57,9 +78,9 @@ data Filter {
   awaiting_confirmation: Bool,
 }
 
-fn Wanted.filter(self, state: State, caller: SignedIn<Text>, is_draft: Bool) -> Filter {
+fn Wanted.filter(self, state: State, caller: SignedIn<Text>, scope: Scope) -> Filter {
   Filter {
-    is_draft,
+    scope,
     area: @area(),
     species: @species.map(name => species.likeness_of(species.key_of(name))),
     uploader: @uploader,
@@ -75,7 +96,7 @@ fn likeness_of(upload: Upload) -> species.Likeness? {
 }
 
 spec fn Filter.matches(self, state: State, viewer: Viewer, upload: Upload) -> Bool {
-  upload.is_draft() == @is_draft
+  upload.is_draft() == (@scope is :drafts)
     and viewer.asker.can_see(upload)
     and (if @uploader is some(uploader) { upload.uploader == uploader })
     and (if @area is some(area) { area.meets(viewer.visible_location(upload)) })
@@ -91,7 +112,7 @@ spec fn Filter.matches(self, state: State, viewer: Viewer, upload: Upload) -> Bo
 fn Filter.passes(self, state: State, edit viewer: Viewer, upload: Upload) -> Bool {
   claim result == @matches(state, old viewer, upload)
 
-  if upload.is_draft() != @is_draft or not viewer.asker.can_see(upload) { return false }
+  if upload.is_draft() != @scope.is_draft or not viewer.asker.can_see(upload) { return false }
   if @uploader is some(uploader) and upload.uploader != uploader { return false }
 
   // Trying the square and the species first saves working out the protection of most uploads.
@@ -105,25 +126,24 @@ fn Filter.passes(self, state: State, edit viewer: Viewer, upload: Upload) -> Boo
 data UploadPage is Json { uploads: List<UploadView>, next: Text? }
 
 fn search(caller: SignedIn<Text>, request: Request, wanted: Wanted) -> UploadPage {
-  database.read(request, state => page_for(state, caller, wanted, is_draft: false))
+  database.read(request, state => page_for(state, caller, wanted, :published))
 }
 
 fn search_drafts(caller: SignedIn<Text>, request: Request, wanted: Wanted) -> UploadPage {
-  database.read(request, state => page_for(state, caller, wanted, is_draft: true))
+  database.read(request, state => page_for(state, caller, wanted, :drafts))
 }
 
 // search_privacy.stet's proof is about this, so put any new logic here and not in the handler.
-fn page_for(state: State, caller: SignedIn<Text>, wanted: Wanted, is_draft: Bool) -> UploadPage {
-  match wanted.nearby(state, caller, is_draft) {
-    none => newest(state, caller, wanted, is_draft)
-    some(nearby) => nearest(state, caller, nearby, wanted.limit)
-  }
+fn page_for(state: State, caller: SignedIn<Text>, wanted: Wanted, scope: Scope) -> UploadPage {
+  near = wanted.origin()
+  filter = wanted.filter(state, caller, scope)
+  origin = near else return newest(state, caller, filter, wanted)
+  nearest(state, caller, Nearby { filter, origin, after: wanted.last_rank() }, wanted.limit)
 }
 
-fn newest(state: State, caller: SignedIn<Text>, wanted: Wanted, is_draft: Bool) -> UploadPage {
+fn newest(state: State, caller: SignedIn<Text>, filter: Filter, wanted: Wanted) -> UploadPage {
   var viewer = access.viewer_for(state, caller)
-  filter = wanted.filter(state, caller, is_draft)
-  in_order = state.uploads.all_by(it => it.order).under(is_draft).reversed()
+  in_order = state.uploads.all_by(it => it.order).under(filter.scope.is_draft).reversed()
   page = in_order.page(wanted.cursor, wanted.limit, (id, upload) => {
     filter.entry_for(state, edit viewer, id, upload)
   })
@@ -147,23 +167,6 @@ fn Filter.entry_for(
 }
 
 data Nearby { filter: Filter, origin: Point, after: Rank? }
-
-// Returns none if the search isn't sorted by distance.
-fn Wanted.nearby(self, state: State, caller: SignedIn<Text>, is_draft: Bool) -> Nearby? {
-  origin = match (@near_latitude, @near_longitude) {
-    (none, none) => return none
-    (some(north), some(east)) => Point.from_degrees(north, east)
-    else => fail error.bad_request("near_latitude and near_longitude go together")
-  }
-
-  filter = @filter(state, caller, is_draft)
-  var after: Rank? = none
-  if not @cursor.is_empty() {
-    after = error.check_field("cursor", Rank.from_cursor(@cursor), "isn't from this search")
-  }
-
-  Nearby { filter, origin, after }
-}
 
 // Whether the rank is that of an upload which the search is for, going by what the viewer may know.
 spec fn Nearby.finds(self, state: State, viewer: Viewer, rank: Rank) -> Bool {
@@ -230,7 +233,7 @@ fn Nearby.offer_row(
     }
   }
 
-  for entry in state.uploads.all_with_key(it => it.row, (@filter.is_draft, row)) {
+  for entry in state.uploads.all_with_key(it => it.row, (@filter.scope.is_draft, row)) {
     invariant ranks.is_shortlist(best, count)
     invariant every rank in best { not _rest.rows_left().has(rank.id) }
     invariant every rank in best {

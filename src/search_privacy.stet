@@ -7,21 +7,26 @@ pub fn secrets_change_no_sort_by_distance(
   b: State,
   caller: SignedIn<Text>,
   wanted: Wanted,
-  is_draft: Bool,
+  scope: Scope,
 ) -> ProofOnly<Bool> fails nothing {
   proved require are_alike(a, b, caller)
   claim result
 
-  asked = outcome(() => wanted.nearby(a, caller, is_draft))
-  if asked is :replied(none) { return proof_only(true) }  // The next proof is about those searches.
+  near = outcome(() => wanted.origin())
+  if near is :replied(none) { return proof_only(true) }  // The next proof is about those searches.
 
-  asked_in_b = outcome(() => wanted.nearby(b, caller, is_draft))
-  prove identical(asked, asked_in_b)
-  if asked is :replied(some(nearby)) { compare_nearest(a, b, caller, nearby, wanted.limit) }
+  filter_a = outcome(() => wanted.filter(a, caller, scope))
+  filter_b = outcome(() => wanted.filter(b, caller, scope))
+  prove identical(filter_a, filter_b)
+  if near is :replied(some(origin))
+      and filter_a is :replied(filter)
+      and outcome(() => wanted.last_rank()) is :replied(after) {
+    compare_nearest(a, b, caller, Nearby { filter, origin, after }, wanted.limit)
+  }
 
-  in_a = outcome(() => page_for(a, caller, wanted, is_draft))
-  in_b = outcome(() => page_for(b, caller, wanted, is_draft))
-  spec has_true_bounds = if asked is :replied(some(sorted)) { sorted.origin.has_true_row_bounds() }
+  in_a = outcome(() => page_for(a, caller, wanted, scope))
+  in_b = outcome(() => page_for(b, caller, wanted, scope))
+  spec has_true_bounds = if near is :replied(some(point)) { point.has_true_row_bounds() }
   proof_only(if has_true_bounds { identical(in_a, in_b) })
 }
 
@@ -69,14 +74,14 @@ pub fn secrets_change_no_entry(
   b: State,
   caller: SignedIn<Text>,
   wanted: Wanted,
-  is_draft: Bool,
+  scope: Scope,
   id: Text,
 ) -> ProofOnly<Bool> fails nothing {
   proved require are_alike(a, b, caller)
   claim result
 
-  in_a = outcome(() => listed_entry(a, caller, wanted, is_draft, id))
-  in_b = outcome(() => listed_entry(b, caller, wanted, is_draft, id))
+  in_a = outcome(() => listed_entry(a, caller, wanted, scope, id))
+  in_b = outcome(() => listed_entry(b, caller, wanted, scope, id))
   proof_only(identical(in_a, in_b))
 }
 
@@ -84,10 +89,9 @@ fn listed_entry(
   state: State,
   caller: SignedIn<Text>,
   wanted: Wanted,
-  is_draft: Bool,
+  scope: Scope,
   id: Str,
 ) -> UploadView? {
   var viewer = access.viewer_for(state, caller)
-  wanted.filter(state, caller, is_draft)
-    .entry_for(state, edit viewer, id, try state.uploads.get(id))
+  wanted.filter(state, caller, scope).entry_for(state, edit viewer, id, try state.uploads.get(id))
 }
