@@ -1,3 +1,10 @@
+test "a name has a key, a spelling and a likeness" {
+  (name, key, spelling, likeness) =
+    each(("Havørn!", "havørn", "havørn", "havorn"), ("तोता", "तत", "तोता", "तत"))
+  expect Text(key_of(name)) == key and spelling_of(name) == spelling
+  expect likeness_of(key_of(name)).chars == likeness.char_list()
+}
+
 test "case, spacing and punctuation don't make another species" {
   spelling =
     each("montagus harrier", " MONTAGU’S  Harrier ", "Montagu's-Harrier", "Montagus\tHarrier")
