@@ -32,11 +32,17 @@ pub fn add_routes(edit router: http.Router<Text>) {
   router.write("DELETE /uploads/:id", delete)
 }
 
-// A new upload's query has a Sighting, and the bird's name, which only a draft may leave out.
-data Sighting is http.Query { seen_at: SeenAt, latitude: DegreesNorth, longitude: DegreesEast }
-data Named is http.Query { species: species.NewName }
-data MaybeNamed { species: species.NewName? }
-MaybeNamed is http.Query { null_is_none = false }
+// A new upload's query. `Name` is optional for a draft, which may leave the species out.
+data Sighting<Name> {
+  species: Name,
+  seen_at: SeenAt,
+  latitude: DegreesNorth,
+  longitude: DegreesEast,
+}
+
+Sighting<Name: http.Query> is http.Query { null_is_none = false }
+
+fn Sighting.point(self) -> Point { Point.from_degrees(@latitude, @longitude) }
 
 // A write doesn't reply with the upload. Working out its protection takes as long as its outing is
 // large, and every other writer would have to wait for that.
@@ -46,20 +52,18 @@ fn create(
   caller: SignedIn<Text>,
   edit out: http.Stream,
   request: Request,
-  bird: Named,
-  new: Sighting,
+  new: Sighting<species.NewName>,
 ) {
-  receive(caller, edit out, request, bird.species, new, :published_at_once)
+  receive(caller, edit out, request, new.species, new.seen_at, new.point(), :published_at_once)
 }
 
 fn create_draft(
   caller: SignedIn<Text>,
   edit out: http.Stream,
   request: Request,
-  bird: MaybeNamed,
-  new: Sighting,
+  new: Sighting<species.NewName?>,
 ) {
-  receive(caller, edit out, request, bird.species, new, :draft)
+  receive(caller, edit out, request, new.species, new.seen_at, new.point(), :draft)
 }
 
 // The body is the file.
@@ -68,15 +72,15 @@ fn receive(
   edit out: http.Stream,
   request: Request,
   name: species.NewName?,
-  new: Sighting,
+  seen_at: SeenAt,
+  point: Point,
   stage: Stage,
 ) {
   require name is not none or stage is :draft
 
   // A day's grace allows for a camera that's set to the wrong time zone.
-  error.check(new.seen_at <= Clock.now() + 24h, "seen_at can't be in the future")
+  error.check(seen_at <= Clock.now() + 24h, "seen_at can't be in the future")
   media_type = media_type_of(request)
-  point = Point.from_degrees(new.latitude, new.longitude)
 
   attachments.receive(
     request,
@@ -94,7 +98,7 @@ fn receive(
       quotas.count_report(edit state, tx)
       id = tx.new_id()
       if state.uploads.has(id) { panic("a new id is never in use") }
-      state.save_upload(id, Upload(tx.user_id, name, new.seen_at, point, attachment, stage))
+      state.save_upload(id, Upload(tx.user_id, name, seen_at, point, attachment, stage))
       http.json_of(201, NewUpload { id })
     },
   )

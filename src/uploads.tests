@@ -41,11 +41,12 @@ test "an impossible sighting is refused" {
   })
 }
 
-test "of several bad fields, a refusal names the species first" {
+test "of several bad fields, a refusal names one that can't be decoded, or else the species" {
   with_server(() => {
     ann = sign_up("ann")
-    for reply in [try_post(ann, "", "91,0", "never"), try_draft(ann, "", "91,0", "never")] {
-      expect refusal(reply) == (400, "bad_request") and reply.text_at("field") == "species"
+    (place, field) = each(("91,0", "species"), ("91,%ff", "longitude"))
+    for reply in [try_post(ann, "", place, "never"), try_draft(ann, "", place, "never")] {
+      expect refusal(reply) == (400, "bad_request") and reply.text_at("field") == field
     }
   })
 }
