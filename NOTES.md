@@ -30,25 +30,21 @@ None.
   most two, whoever made them. So two hours apart is always close enough, and three hours never is.
   That holds at every latitude, though a square is 6.5 km wide at 54°, and 2 km at 80°. Going by metres
   would let someone home in on a nest by seeing which decoys get blurred.
-- There's one grade of protection: an outing is either open or protected.
-- Protection is for outings, in season, and a place isn't protected in itself. A Robin at the same
-  nest three hours later is shown exactly, and so is a Hen Harrier two days before its season.
-- An upload is shown as soon as it's published, which `POST /uploads` does at once, whatever drafts
-  there are. So such a Robin is shown exactly until the Hen Harrier beside it is uploaded,
+- An outing is either open or protected, with no grades, and a place isn't protected in itself. A Robin
+  at the same nest three hours later is shown exactly, and so is a Hen Harrier two days before its season.
+- Publishing goes by what's stored, and doesn't wait for drafts that are still being sent. `POST /uploads`
+  isn't held back by any draft. So a Robin is shown exactly until the Hen Harrier beside it is uploaded,
   reidentified or listed.
 - An unnamed draft matches no listing, and naming it counts as a reidentification. An empty `species`
   gets 400, as for any upload.
 - A member's drafts go with their account, and their published uploads a moment later.
 - Publishing doesn't wait for drafts that are still being sent. Only those that are stored count.
-- There's no fixed list of species, and the text of a name is never hidden, even "Robin at Mill Farm".
 - A season goes by when the bird was seen, so its outing stays protected after the season ends. It
   includes both of its days, in any time zone, and may run over the new year.
 - A name's length, for matching a listing, is counted in the letters and digits that are compared.
   So "ʻIo" and "तोता" have two. A Korean syllable counts as the two or three letters that it's made of,
-  and æ, œ or þ as two.
-- A name has up to 120 characters. One that's given to a bird may also come to at most 360 letters and
-  digits, counted in that way, or it gets 400. That doesn't apply to a listing, a search, or a name
-  that's already stored.
+  and æ, œ or þ as two. A name that's given to a bird gets 400 if it comes to over 360. A listing, a
+  search or a stored name may come to more.
 - A search's `species` is compared in the same way as a listing, but with the whole name.
 - A listing is replaced or removed only by its own name, ignoring case, spaces and punctuation. One
   listed name may contain another. A name that differs from a listed one only in vowel signs or other
@@ -61,7 +57,8 @@ None.
   the outing. A listing that's added later applies to those reports too.
 - Removing a listing, or narrowing its seasons, at once opens the outings that only it protected.
 - Once it's published, a protected upload's species, time and uploader are shown to every member.
-  Nothing is shown to someone who isn't signed in, but anyone may join.
+  There's no fixed list of species, so that may be "Robin at Mill Farm". Nothing is shown to someone who
+  isn't signed in.
 - There are no bans or invitations. With a chain of false uploads, a vandal can join many outings and
   blur them all, and with enough accounts can make one that's too large to reassess.
 - A blurred upload is found by any area that overlaps its square, and its distance is to the
@@ -73,8 +70,6 @@ None.
   so it's good again if its file is swapped back in. A weak ETag counts as one but never matches, and
   one without its quotes isn't an ETag. A confirmation that repeats an `Idempotency-Key` gets the first
   one's 204 and changes nothing, whatever its `If-Match`.
-- Coordinates are rounded to six places. A sighting can't be before 1800, or over a day ahead.
-- A file may be of any type, from 1 byte to 100 MB. A member may keep 10,000 uploads and 10 GB, and
-  make 50,000 uploads and reidentifications in all. That last limit doesn't count a moderator's, or
-  a reidentification that makes a bird sensitive when it wasn't. Drafts count as uploads, and
-  publishing them counts toward nothing. A swap counts only toward the 10 GB, in place of the old file.
+- The quota of reports doesn't count a moderator's, or a reidentification that makes a bird sensitive
+  when it wasn't. Drafts count as uploads, and publishing them counts toward nothing. A swap counts only
+  toward the 10 GB.
