@@ -38,7 +38,6 @@ None.
 - An unnamed draft matches no listing, and naming it counts as a reidentification. An empty `species`
   gets 400, as for any upload.
 - A member's drafts go with their account, and their published uploads a moment later.
-- Publishing doesn't wait for drafts that are still being sent. Only those that are stored count.
 - A season goes by when the bird was seen, so its outing stays protected after the season ends. It
   includes both of its days, in any time zone, and may run over the new year.
 - A name's length, for matching a listing, is counted in the letters and digits that are compared.
